@@ -1,0 +1,102 @@
+// What the apprentice did, and whether a plan undoes it.
+import ./room { Room, is_reversible }
+import ./things { Spell, Thing }
+import ./timeline { Timeline, play }
+
+pub type Afternoon { pub readonly timeline: Timeline }
+  // Every spell worked, and so can be reversed.
+  claim every i in 0..@timeline.spells.size { @timeline.rooms[i].allows(@timeline.spells[i]) }
+  // None cancels the one before it.
+  claim every i in 1..@timeline.spells.size {
+    @timeline.spells[i] != @timeline.spells[i - 1].opposite()
+  }
+  // The room never comes back to how it was at noon, so there's always something to undo.
+  claim every i in 1..@timeline.rooms.size { @timeline.rooms[i] != @timeline.rooms[0] }
+
+pub fn Afternoon.new(noon: Room) -> Afternoon { Afternoon { timeline: Timeline(noon) } }
+
+pub fn Afternoon.spells(self) -> [Spell] { @timeline.spells }
+
+pub fn Afternoon.noon(self) -> Room { @timeline.start() }
+
+pub fn Afternoon.dusk(self) -> Room { @timeline.end() }
+
+// A spell may come next if it works, and isn't a way of taking back an earlier one.
+pub fn Afternoon.accepts(self, spell: Spell) -> Bool {
+  @dusk().allows(spell)
+    and cancelled_by(spell, @spells()) is none
+    and @dusk().after(spell) != @noon()
+}
+
+pub fn Afternoon.add(edit self, spell: Spell) {
+  require @accepts(spell)
+
+  @timeline.add(spell)
+}
+
+// The position of the earlier spell that this one takes back. That's its opposite, provided that no
+// spell since has touched the same things.
+pub fn cancelled_by(spell: Spell, earlier: [Spell]) -> Int? {
+  at = try earlier.find_last_where(other => other.depends_on(spell))
+  if earlier[at].opposite() == spell { at } else { none }
+}
+
+// One of the ways to win: the opposite of each spell, last first.
+pub fn Afternoon.undoing(self) -> List<Spell> {
+  @spells().reversed().map(spell => spell.opposite())
+}
+
+// Acts out a plan, starting from the room as the apprentice left it.
+pub fn Afternoon.attempt(self, plan: [Spell]) -> Timeline { play(@dusk(), plan) }
+
+// Only the room is judged, so any order that restores it wins.
+pub fn Afternoon.is_undone_by(self, plan: [Spell]) -> Bool { @attempt(plan).end() == @noon() }
+
+// The room after these spells, said as plainly as it can be.
+spec fn outcome(room: Room, spells: [Spell]) -> Room {
+  last = spells.last() else return room
+  outcome(room, spells[..spells.size - 1]).after(last)
+}
+
+// A plan wins exactly when it leaves every thing as it was at noon.
+pub proof fn only_the_room_is_judged(afternoon: Afternoon, plan: [Spell]) {
+  claim afternoon.is_undone_by(plan) == every thing: Thing {
+    outcome(afternoon.dusk(), plan).state(thing) == afternoon.noon().state(thing)
+  }
+
+  follows_its_spells(afternoon.attempt(plan), plan.size)
+}
+
+proof fn follows_its_spells(timeline: Timeline, count: Int) {
+  require 0 <= count <= timeline.spells.size
+  claim timeline.rooms[count] == outcome(timeline.start(), timeline.spells[..count])
+
+  if count > 0 { follows_its_spells(timeline, count - 1) }
+}
+
+// Every afternoon can be won with no spell blocked, and none is won by doing nothing.
+pub proof fn can_be_won(afternoon: Afternoon) {
+  claim afternoon.is_undone_by(afternoon.undoing())
+  claim if afternoon.attempt(afternoon.undoing()) returns attempt {
+    every i in 0..attempt.spells.size { attempt.obstacle(i) is none }
+  }
+
+  claim afternoon.spells().is_empty() or not afternoon.is_undone_by([])
+
+  retraces(afternoon, afternoon.attempt(afternoon.undoing()), afternoon.spells().size)
+}
+
+proof fn retraces(afternoon: Afternoon, attempt: Timeline, count: Int) {
+  spec size = afternoon.spells().size
+
+  require attempt.start() == afternoon.dusk() and attempt.spells == afternoon.undoing()
+  require 0 <= count <= size
+
+  claim attempt.rooms[count] == afternoon.timeline.rooms[size - count]
+  claim every i in 0..count { attempt.obstacle(i) is none }
+
+  if count > 0 {
+    retraces(afternoon, attempt, count - 1)
+    is_reversible(afternoon.timeline.rooms[size - count], afternoon.spells()[size - count])
+  }
+}
