@@ -1,0 +1,54 @@
+import ./things { Thing }
+
+test "an afternoon uses only the things of its day" (day: Day, seed: u32) {
+  afternoon = generate(day, seed)
+  for thing in Thing.all {
+    if day.things().has(thing) { continue }
+    expect not afternoon.spells().any(spell => spell.touches(thing))
+    expect afternoon.noon().holder(thing) is none and afternoon.noon().occupant(thing) is none
+  }
+}
+
+test "every afternoon has a swap that still wins, and an order that loses" (day: Day, seed: u32) {
+  afternoon = generate(day, seed)
+  var wins = 0
+  for i in 1..day.spell_count {
+    var plan = afternoon.undoing()
+    plan.swap(i - 1, i)
+    if afternoon.is_undone_by(plan) { wins += 1 }
+  }
+
+  expect wins > 0
+  expect not afternoon.is_undone_by(afternoon.undoing().reversed())
+}
+
+test "seeds give many different afternoons, from many different rooms" {
+  afternoons = List.filled_by(40, seed => generate(:thursday, u32(seed)))
+  expect Set.of(afternoons.map(afternoon => afternoon.undoing())).size == 40
+  expect Set.of(afternoons.map(afternoon => afternoon.noon())).size > 30
+}
+
+// This searches outward from both ends, and knows nothing of how spells depend on each other.
+fn shortest_undoing(afternoon: Afternoon, things: [Thing]) -> Int {
+  spells = things.flat_map(thing => spells_for(thing, things))
+  var near = Set.of([afternoon.dusk()]), far = Set.of([afternoon.noon()]), steps = 0
+  loop {
+    var grown = Set<Room>()
+    for room in near {
+      if far.has(room) { return steps }
+      for spell in spells { grown.add(room.after(spell)) }
+    }
+
+    near = replace(edit far, grown)
+    steps += 1
+  }
+}
+
+test "there's no shortcut, so every step has to be remembered" {
+  set_time_limit(120s)
+  for day in Day.all {
+    for seed in 0..10 {
+      expect shortest_undoing(generate(day, u32(seed)), day.things()) == day.spell_count
+    }
+  }
+}
