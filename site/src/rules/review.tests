@@ -1,0 +1,97 @@
+import ./generator { generate }
+import ./samples { drain, fill, open_box, shoe_and_cup, shoe_out, shut_box, untie }
+import ./things { spells_for }
+import ./week { Day }
+
+fn review_of(plan: [Spell]) -> Review { review(shoe_and_cup(), shoe_and_cup().attempt(plan)) }
+
+fn marks(found: Review) -> List<(Spell, Mark)> {
+  found.steps.map(step => (step.spell, step.mark()))
+}
+
+test "a winning plan is shown in the player's own order" {
+  plan = [drain, open_box, shoe_out, untie, shut_box]
+  expect marks(review_of(plan)) == plan.map(spell => (spell, Mark.undone))
+  expect review_of(plan).extras.is_empty()
+}
+
+test "forgetting to take the shoe out blocks one step, and puts another out of turn" {
+  found = review_of([open_box, untie, shut_box, drain])
+  expect marks(found) == [
+    (open_box, :undone),
+    (drain, :undone),
+    (shoe_out, :missing),
+    (shut_box, :mistimed),
+    (untie, :blocked),
+  ]
+  expect found.steps[4].cast == Cast { at: 1, spell: untie, fate: :blocked(:inside(:shoe, :box)) }
+  expect found.extras.is_empty()
+}
+
+test "a step that was blocked and then done counts as undone" {
+  found = review_of([untie, open_box, shoe_out, untie, shut_box, drain])
+  expect found.count(:undone) == 5
+  expect found.extras == [Cast { at: 0, spell: untie, fate: :blocked(:inside(:shoe, :box)) }]
+}
+
+test "spells that never happened are strays, unless they're taken back" {
+  found = review_of([:turn(:wool, true), drain, :turn(:cat, true), :turn(:wool, false), fill])
+  expect found.extras.map(cast => (cast.at, cast.fate))
+    == [(0, :detour), (2, :stray), (3, :detour), (4, :stray)]
+}
+
+test "the distance from noon falls with each step undone, and rises with each stray" {
+  attempt = shoe_and_cup().attempt([drain, untie, :turn(:wool, true), open_box])
+  expect distances(shoe_and_cup(), attempt) == [5, 4, 4, 5, 4]
+}
+
+type Slip = forget(at: u8) | swap(at: u8) | invent(at: u8, choice: u8) | dither(at: u8, choice: u8)
+
+// A random plan is hopeless, so this makes a few slips in a good one.
+fn slipped(day: Day, good: [Spell], slips: [Slip]) -> List<Spell> {
+  spells = day.things().flat_map(thing => spells_for(thing, day.things()))
+  var plan: List<Spell> = good
+  for slip in slips {
+    if plan.size < 2 { break }
+    match slip {
+      :forget(at) => _ = plan.remove(at % plan.size)
+      :swap(at) => plan.swap(at % (plan.size - 1), at % (plan.size - 1) + 1)
+      :invent(at, choice) => plan.insert(at % plan.size, spells[choice % spells.size])
+      :dither(at, choice) => {
+        place = at % plan.size
+        plan.insert(place, spells[choice % spells.size].opposite())
+        plan.insert(place, spells[choice % spells.size])
+      }
+    }
+  }
+
+  plan
+}
+
+test "the review always agrees with the room" (day: Day, seed: u32, slips: List<Slip>) {
+  afternoon = generate(day, seed)
+  plan = slipped(day, afternoon.undoing(), slips)
+  attempt = afternoon.attempt(plan)
+  found = review(afternoon, attempt)
+
+  // It finds fault exactly when the plan loses.
+  is_clean =
+    found.count(:undone) == day.spell_count and not found.extras.any(cast => cast.fate == :stray)
+  expect is_clean == afternoon.is_undone_by(plan)
+  expect (distances(afternoon, attempt).last() == 0) == afternoon.is_undone_by(plan)
+
+  // Its steps, read from the top, are a way to win.
+  expect found.steps.size == day.spell_count
+  expect afternoon.is_undone_by(found.steps.map(step => step.spell))
+
+  // Each spell of the plan is shown once, with the obstacle that it really met.
+  casts = (found.steps.filter_map(step => step.cast) + found.extras).sorted_by(cast => cast.at)
+  expect casts.map(cast => cast.spell) == plan
+  for at, cast in casts {
+    obstacle: Obstacle? = if cast.fate is :blocked(met) { met } else { none }
+    expect cast.at == at and obstacle == attempt.obstacle(at)
+  }
+
+  // A step is only missing if the plan doesn't have it.
+  for step in found.steps { expect (step.mark() == :missing) == not plan.has(step.spell) }
+}
