@@ -40,6 +40,12 @@ pub fn Room.occupant(self, container: Thing) -> Thing? {
   Thing.all.first_where(thing => @holder(thing) == container)
 }
 
+// A container is shut whenever it's put away, so only the nearest lid matters.
+pub fn Room.is_in_sight(self, thing: Thing) -> Bool {
+  holder = @holder(thing) else return true
+  @is_on(holder)
+}
+
 // Returns none if the spell can be cast.
 pub fn Room.obstacle(self, spell: Spell) -> Obstacle? {
   claim (result is none) == is_legal(self, spell)
