@@ -1,12 +1,70 @@
 @import "stet/look";
 
-@palette { color: #7a4bb0; gray: warm }
+@palette { color: #6b3fa0; gray: warm }
+
+:root {
+  --night: #241a33;
+  --tile: #554470;
+  --paper: #fbf1dc;
+  --ink: #3b2a3f;
+  --gold: #f7c95c;
+  --radius: 0.6rem;
+  --font-heading: "Iowan Old Style", "Palatino Linotype", Palatino, Georgia, "Liberation Serif", serif;
+}
+
+body { background: var(--night) }
+
+.page {
+  min-height: 100dvh;
+  padding: 0 1rem 1rem;
+  background: radial-gradient(ellipse at 35% 25%, #3a2a52, var(--night) 70%);
+
+  /* The room is as wide as it can be while the spellbook still fits under it. */
+  --room-width: clamp(36rem, (100dvh - 19.5rem) * 960 / 560, 66rem);
+  --scroll-width: 27rem;
+}
+
+.page > header, .page > main { max-width: calc(var(--room-width) + var(--scroll-width) + 1.25rem); margin-inline: auto }
+.page > header { display: flex; align-items: center; gap: 0.25rem; min-height: 3.5rem }
+.page > header h1 { margin-inline-end: auto; color: var(--paper); font-size: 1.6rem; font-style: italic }
+
+.page > main {
+  display: grid;
+  grid-template: "theater scroll" auto "controls scroll" 1fr / minmax(0, 1fr) var(--scroll-width);
+  gap: 0.75rem 1.25rem;
+}
+
+.theater { grid-area: theater; overflow: hidden; border-radius: 1rem; background: #17101f; box-shadow: 0 0.5rem 2rem #0006 }
+.controls { grid-area: controls }
+
+.scene { display: block; width: 100% }
+
+.caption {
+  min-height: 2.9rem;
+  padding: 0.3rem 1rem;
+  align-content: center;
+  color: var(--paper);
+  font: 1.2rem / 1.2 var(--font-heading);
+  text-align: center;
+}
+
+.caption strong { color: #ff9f92 }
+
+@media (width < 60rem) {
+  .page { padding-inline: 0.6rem }
+  .page > header, .page > main { max-width: 44rem }
+  .page > header h1 { font-size: 1.25rem }
+  .page > main { grid-template: "theater" "controls" "scroll" / minmax(0, 1fr) }
+  .caption { min-height: 3.1rem; font-size: 1.02rem }
+}
 
 /* The drawings, which are used both in the room and on buttons. */
-.inked { stroke: #3b2a3f; stroke-width: 3; stroke-linejoin: round; stroke-linecap: round }
+.picture { display: block; flex: none; width: var(--picture-size, 2.5rem); height: var(--picture-size, 2.5rem); overflow: visible }
+.inked { stroke: var(--ink); stroke-width: 3; stroke-linejoin: round; stroke-linecap: round }
 .inked .fine { stroke-width: 2 }
 .inked .flat { stroke: none }
 .inked .steam { fill: none; stroke: #fff; opacity: 0.9 }
+.picture .steam { stroke: #a794b5 }
 
 @media (prefers-reduced-motion: no-preference) {
   .scene .steam { animation: drift 2.4s ease-in-out infinite alternate }

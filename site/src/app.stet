@@ -1,9 +1,31 @@
-import ./rules/generator { generate }
-import ./rules/week { Day }
+import ./rules/words { describe, explain }
 import ./scene/scene { Scene }
+import ./state/game
+import ./state/stage
+import ./views/spellbook { Spellbook }
 
 view Page() {
-  <main>
-    <Scene room={generate(:sunday, 1).noon()} things={Day.sunday.things()} hour={0.0}/>
-  </main>
+  <div class="page dark">
+    <header><h1>"Undo the Afternoon"</h1></header>
+    <main>
+      <div class="theater">
+        <Scene frame={stage.frame} things={game.things} on.pick={game.select(value)}/>
+        <Caption/>
+      </div>
+      <div class="controls"><Spellbook on.choose={game.practice(value)}/></div>
+    </main>
+  </div>
+}
+
+view Caption() {
+  <p class="caption" role="status">
+    if stage.frame.spell is some(spell) {
+      <span>"{describe(spell)}."</span>
+      if stage.frame.obstacle() is some(obstacle) {
+        " " <strong>"Blocked! {explain(obstacle)}"</strong>
+      }
+    } else {
+      "Pick a thing, and try a spell on it."
+    }
+  </p>
 }

@@ -1,7 +1,7 @@
 // Where each thing is drawn, in a picture that's 960 wide and 560 high.
-import ../rules/room { Room }
 import ../rules/things { Thing }
-import ./blend { Point, mix }
+import ./blend { Point, lob, mix, ramp }
+import ./frame { Frame }
 
 pub data Extent { width: F64, height: F64 }
 
@@ -40,21 +40,32 @@ pub table rim_height(container: Thing) -> F64 {
 // `on` runs from 0 for off to 1 for on.
 pub data Pose { at: Point, scale: F64, on: F64, is_hidden: Bool }
 
-pub fn pose(thing: Thing, room: Room) -> Pose {
-  on = if room.is_on(thing) { 1.0 } else { 0.0 }
-  holder = room.holder(thing) else return Pose { at: home(thing), scale: 1, on, is_hidden: false }
-  nested(thing, on, holder, if room.is_on(holder) { 1.0 } else { 0.0 })
+pub fn pose(thing: Thing, frame: Frame) -> Pose {
+  from = resting(thing, frame.before.holder(thing), frame)
+  to = resting(thing, frame.after().holder(thing), frame)
+  if from == to { return to }
+  amount = frame.effect()
+  Pose { ..to, at: lob(from.at, to.at, 70, amount), scale: mix(from.scale, to.scale, amount) }
+}
+
+fn how_far_on(thing: Thing, frame: Frame) -> F64 {
+  from = if frame.before.is_on(thing) { 1.0 } else { 0.0 }
+  to = if frame.after().is_on(thing) { 1.0 } else { 0.0 }
+  mix(from, to, frame.effect())
 }
 
 // A thing shrinks to fit its container. It peeps over the rim, and ducks as the lid comes down.
-fn nested(thing: Thing, on: F64, holder: Thing, open: F64) -> Pose {
-  base = home(holder)
-  depth = rim_height(holder)
-  scale = min(0.9, 0.8 * extent(holder).width / extent(thing).width)
+fn resting(thing: Thing, holder: Thing?, frame: Frame) -> Pose {
+  on = how_far_on(thing, frame)
+  container = holder else return Pose { at: home(thing), scale: 1, on, is_hidden: false }
+  risen = ramp(how_far_on(container, frame), 0.35, 1.0)
+  depth = rim_height(container)
+  peeping = min(0.9, 0.8 * extent(container).width / extent(thing).width)
+  ducking = min(peeping, (depth - 8.0) / extent(thing).height)
   Pose {
-    at: Point { x: base.x, y: base.y - mix(4, depth - 6.0, open) },
-    scale: mix(min(scale, (depth - 8.0) / extent(thing).height), scale, open),
+    at: Point { x: home(container).x, y: home(container).y - mix(4, depth - 8.0, risen) },
+    scale: mix(ducking, peeping, risen),
     on,
-    is_hidden: open == 0.0,
+    is_hidden: risen == 0.0,
   }
 }

@@ -1,25 +1,27 @@
 // The room, with everything in it.
-import ../rules/room { Room }
 import ../rules/things { Thing }
 import ../rules/words { survey }
 import ./backdrop { Backdrop, Paints }
 import ./containers { Back }
+import ./frame { Frame }
 import ./picture { Drawing }
 import ./pose { Pose, pose }
 
-pub view Scene(room: Room, things: [Thing], hour: F64) {
-  <svg class="scene" viewBox="0 0 960 560" role="img" aria-label={survey(room, things)}>
+pub view Scene(frame: Frame, things: [Thing], on.pick: Thing) {
+  <svg class="scene" viewBox="0 0 960 560" role="img" aria-label={survey(frame.room(), things)}>
     <Paints/>
-    <Backdrop hour={hour}/>
+    <Backdrop hour={frame.hour()}/>
     // Things are in order of size, so this puts each between the two halves of whatever holds it.
     for thing in reverse things key thing {
       if not thing.is_container() { continue }
-      now = pose(thing, room)
-      <Placed pose={now}><Back container={thing} open={now.on}/></Placed>
+      now = pose(thing, frame)
+      <Placed pose={now} on.click={on.pick(thing)}><Back container={thing} open={now.on}/></Placed>
     }
     for thing in things key thing {
-      now = pose(thing, room)
-      <Placed pose={now} data-thing={thing.name}><Drawing thing={thing} on={now.on}/></Placed>
+      now = pose(thing, frame)
+      <Placed pose={now} data-thing={thing.name} on.click={on.pick(thing)}>
+        <Drawing thing={thing} on={now.on}/>
+      </Placed>
     }
   </svg>
 }

@@ -1,0 +1,27 @@
+// What a player does and sees, for the page tests to share.
+import test_tabs { BrowserTab, css, open_tab, role, wait }
+import ./rules/things { Spell }
+import ./rules/words { describe }
+
+pub fn open_game(address: Str = "/") -> BrowserTab {
+  tab = open_tab(address)
+  tab.set_frame_rate(5)
+  tab
+}
+
+pub fn choose(tab: BrowserTab, spell: Spell) {
+  tab.click(role(:tab, spell.subject().name))
+  tab.click(role(:button, describe(spell)))
+}
+
+pub fn caption(tab: BrowserTab) -> Text { tab.texts(css(".caption")).join("") }
+
+// The picture's description of the room.
+pub fn room_seen(tab: BrowserTab) -> Text { tab.attribute(css(".scene"), "aria-label") else "" }
+
+// Where a thing is drawn, or none if it's out of sight.
+pub fn place_of(tab: BrowserTab, thing: Str) -> Text? {
+  target = css(".scene [data-thing={thing}]")
+  if tab.count(target) == 0 { return none }
+  (try tab.attribute(target, "transform")).cut_text(" scale").0
+}

@@ -1,0 +1,26 @@
+// What the picture of the room is showing, and the clock that moves it.
+import ../rules/room { Room }
+import ../rules/things { Spell }
+import ../scene/frame { Frame }
+
+// A hidden tab gets no frames. Limiting the gap between two means that no spell goes unseen.
+const longest_gap_ms = 250.0
+
+pub var frame = Frame { before: Room() }
+
+pub fn show(room: Room, hour: F64) {
+  @frame = Frame { before: room, hour_before: hour, hour_after: hour }
+}
+
+// Acts out one spell, from where the last one ends, and moves the clock to `hour`.
+pub fn perform(spell: Spell, hour: F64, length: Duration) {
+  @frame = Frame { before: @frame.after(), spell, hour_before: @frame.hour_after, hour_after: hour }
+  var last = await Window.next_frame()
+  var progress = 0.0
+  while progress < 1.0 {
+    now = await Window.next_frame()
+    progress = min(progress + min(now - last, longest_gap_ms) / F64(length.ms()), 1.0)
+    last = now
+    @frame.progress = progress
+  }
+}
