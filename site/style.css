@@ -26,7 +26,7 @@ body { background: var(--night) }
 
 .page > header, .page > main { max-width: calc(var(--room-width) + var(--scroll-width) + 1.25rem); margin-inline: auto }
 .page > header { display: flex; align-items: center; gap: 0.25rem; min-height: 3.5rem }
-.page > header h1 { margin-inline-end: auto; color: var(--paper); font-size: 1.6rem; font-style: italic }
+.page > header h1 { margin: 0 auto 0 0; color: var(--paper); font-size: 1.6rem; font-style: italic }
 
 .page > main {
   display: grid;
@@ -59,6 +59,7 @@ body { background: var(--night) }
 }
 
 /* The drawings, which are used both in the room and on buttons. */
+.bubble .picture { --picture-size: 76px }
 .picture { display: block; flex: none; width: var(--picture-size, 2.5rem); height: var(--picture-size, 2.5rem); overflow: visible }
 .inked { stroke: var(--ink); stroke-width: 3; stroke-linejoin: round; stroke-linecap: round }
 .inked .fine { stroke-width: 2 }
@@ -69,7 +70,11 @@ body { background: var(--night) }
 @media (prefers-reduced-motion: no-preference) {
   .scene .steam { animation: drift 2.4s ease-in-out infinite alternate }
   .scene .flame { animation: flicker 0.7s ease-in-out infinite alternate }
+  .scene .hopping { animation: hop 0.32s ease-out 8 alternate }
+  .scene .blockage > * { animation: shudder 0.4s }
 }
 
+@keyframes hop { to { translate: 0 -22px } }
+@keyframes shudder { 20%, 60% { translate: -6px 0 } 40%, 80% { translate: 6px 0 } }
 @keyframes drift { to { translate: 2px -5px; opacity: 0.55 } }
 @keyframes flicker { to { transform: skewX(-5deg) scale(0.94, 1.07) } }

@@ -9,7 +9,7 @@ view Page() {
     <header><h1>"Undo the Afternoon"</h1></header>
     <main>
       <div class="theater">
-        <Scene frame={stage.frame} things={game.things} on.pick={game.select(value)}/>
+        <Scene frame={stage.frame} things={game.things} mood={:eager} on.pick={game.select(value)}/>
         <Caption/>
       </div>
       <div class="controls"><Spellbook on.choose={game.practice(value)}/></div>

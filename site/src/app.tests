@@ -33,6 +33,39 @@ test "an impossible spell changes nothing, and says why" {
   wait(2s)
   expect caption(tab) == "Put the cup in the box. Blocked! The cup is full, and would spill."
   expect room_seen(tab) == before and place_of(tab, "cup") == "translate(548.0 322.0)"
+  expect tab.attribute(css(".blockage"), "data-culprit") == "cup"
+  expect tab.count(css(".bubble")) == 0
+}
+
+test "the ring goes round what can be seen, and a bubble shows what that hides" {
+  tab = open_game()
+  choose(tab, :put_in(:shoe, :box))
+  choose(tab, :turn(:box, false))
+  choose(tab, :turn(:trunk, true))
+  choose(tab, :put_in(:box, :trunk))
+  choose(tab, :turn(:trunk, false))
+  choose(tab, :turn(:shoe, true))
+  wait(2s)
+  expect caption(tab) == "Tie the shoe. Blocked! The shoe is inside the box."
+  expect tab.attribute(css(".blockage"), "data-culprit") == "trunk"
+  expect tab.attribute(css(".bubble"), "data-hidden") == "shoe"
+
+  choose(tab, :turn(:trunk, true))
+  wait(2s)
+  expect tab.count(css(".blockage")) == 0
+}
+
+test "with reduced motion, a thing is never drawn in midair" {
+  tab = open_game()
+  tab.set_reduced_motion(true)
+  choose(tab, :put_in(:shoe, :box))
+  var places = Set<Text?>()
+  for _ in 0..10 {
+    _ = places.add(place_of(tab, "shoe"))
+    wait(200ms)
+  }
+
+  expect places.size == 2
 }
 
 test "clicking a thing in the room opens its page of the spellbook" {

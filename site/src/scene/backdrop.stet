@@ -7,6 +7,10 @@ pub view Paints() {
       <stop offset="0" stop-color="#ffe9a3" stop-opacity="0.85"/>
       <stop offset="1" stop-color="#ffe9a3" stop-opacity="0"/>
     </radialGradient>
+    <radialGradient id="aura">
+      <stop offset="0.3" stop-color="#e9f6ff" stop-opacity="0.7"/>
+      <stop offset="1" stop-color="#c9b8ff" stop-opacity="0"/>
+    </radialGradient>
     <linearGradient id="sunset" x2="0" y2="1">
       <stop offset="0" stop-color="#5b4a9e"/>
       <stop offset="0.5" stop-color="#ef7f7a"/>

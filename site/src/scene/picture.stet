@@ -20,11 +20,12 @@ pub view Drawing(thing: Thing, on: F64) {
 // A thing by itself, for a button or a list.
 pub view Picture(thing: Thing, is_on: Bool) {
   on = if is_on { 1.0 } else { 0.0 }
-  side = max(extent(thing).width, extent(thing).height + 24.0)
+  height = extent(thing).height + if thing.is_container() { 46.0 * on } else { 0.0 }
+  side = max(extent(thing).width, height + 18.0)
 
   <svg
     class="picture inked"
-    viewBox="{-side / 2.0} {-(side + extent(thing).height) / 2.0 - 6.0} {side} {side}"
+    viewBox="{-side / 2.0} {-(side + height) / 2.0 - 3.0} {side} {side}"
     aria-hidden="true"
   >
     if thing.is_container() { <Back container={thing} open={on}/> }

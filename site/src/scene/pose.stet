@@ -45,7 +45,7 @@ pub fn pose(thing: Thing, frame: Frame) -> Pose {
   to = resting(thing, frame.after().holder(thing), frame)
   if from == to { return to }
   amount = frame.effect()
-  Pose { ..to, at: lob(from.at, to.at, 70, amount), scale: mix(from.scale, to.scale, amount) }
+  Pose { ..to, at: lob(from.at, to.at, 100, amount), scale: mix(from.scale, to.scale, amount) }
 }
 
 fn how_far_on(thing: Thing, frame: Frame) -> F64 {

@@ -15,12 +15,15 @@ pub fn show(room: Room, hour: F64) {
 // Acts out one spell, from where the last one ends, and moves the clock to `hour`.
 pub fn perform(spell: Spell, hour: F64, length: Duration) {
   @frame = Frame { before: @frame.after(), spell, hour_before: @frame.hour_after, hour_after: hour }
+
+  // Someone who has asked for less motion sees just the room before and the room after.
+  is_still = Window.matches_media("(prefers-reduced-motion: reduce)")
   var last = await Window.next_frame()
   var progress = 0.0
   while progress < 1.0 {
     now = await Window.next_frame()
     progress = min(progress + min(now - last, longest_gap_ms) / F64(length.ms()), 1.0)
     last = now
-    @frame.progress = progress
+    @frame.progress = if is_still { progress.round() } else { progress }
   }
 }
