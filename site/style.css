@@ -6,6 +6,9 @@
   --night: #241a33;
   --tile: #554470;
   --paper: #fbf1dc;
+  --paper-shade: #f1e1c0;
+  --rule: #e3d0ab;
+  --faded-ink: #6d5a68;
   --ink: #3b2a3f;
   --gold: #f7c95c;
   --radius: 0.6rem;
@@ -35,7 +38,34 @@ body { background: var(--night) }
 }
 
 .theater { grid-area: theater; overflow: hidden; border-radius: 1rem; background: #17101f; box-shadow: 0 0.5rem 2rem #0006 }
-.controls { grid-area: controls }
+.controls { grid-area: controls; min-height: 11.4rem; outline: 0 }
+
+/* The scroll takes its height from the room and the controls, however much is written on it. */
+.scroll {
+  grid-area: scroll;
+  display: flex;
+  flex-direction: column;
+  gap: 0.75rem;
+  contain: size;
+  overflow-y: auto;
+  padding: 1.25rem 1.4rem;
+  border-radius: 1rem;
+  outline: 0;
+  background: var(--paper);
+  color: var(--ink);
+  box-shadow: 0 0.5rem 2rem #0006, inset 0 0 3rem #d9b26a40;
+}
+
+.scroll > * { flex: none }
+.page :is(h2, p, hgroup) { margin: 0 }
+.page h2 { font-size: 1.55rem; line-height: 1.2 }
+.scroll hgroup p { margin-top: 0.2rem; color: var(--faded-ink); font-size: 0.9rem }
+
+.number-tag { flex: none; min-width: 1.3rem; color: var(--faded-ink); font: italic 1rem var(--font-heading); text-align: end }
+
+button.grand { height: auto; padding: 0.7rem 1.4rem; font-size: 1.05rem; font-weight: 600 }
+button.gold { border-color: transparent; background: var(--gold); color: var(--ink) }
+button.gold:hover { background: #ffdc85 }
 
 .scene { display: block; width: 100% }
 
@@ -55,6 +85,9 @@ body { background: var(--night) }
   .page > header, .page > main { max-width: 44rem }
   .page > header h1 { font-size: 1.25rem }
   .page > main { grid-template: "theater" "controls" "scroll" / minmax(0, 1fr) }
+  .page > main.at-home { grid-template-areas: "scroll" "theater" "controls" }
+  .controls { min-height: 0 }
+  .scroll { contain: none; overflow: visible; padding: 1rem }
   .caption { min-height: 3.1rem; font-size: 1.02rem }
 }
 

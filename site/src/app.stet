@@ -1,31 +1,54 @@
-import ./rules/words { describe, explain }
-import ./scene/scene { Scene }
+import icons { Icon }
+import site
 import ./state/game
-import ./state/stage
+import ./views/home { Home }
 import ./views/spellbook { Spellbook }
+import ./views/theater { Theater }
+import ./views/watching { ReadyControls, VanishingInk, WatchingControls }
+
+const config = site.Config { base: "./" }
 
 view Page() {
   <div class="page dark">
-    <header><h1>"Undo the Afternoon"</h1></header>
-    <main>
-      <div class="theater">
-        <Scene frame={stage.frame} things={game.things} mood={:eager} on.pick={game.select(value)}/>
-        <Caption/>
-      </div>
-      <div class="controls"><Spellbook on.choose={game.practice(value)}/></div>
+    <Header/>
+    <main class.at-home={game.round is none}>
+      <Theater/>
+      <div class="controls" tabindex="-1"><Controls/></div>
+      <div class="scroll light" tabindex="-1"><Scroll/></div>
     </main>
   </div>
 }
 
-view Caption() {
-  <p class="caption" role="status">
-    if stage.frame.spell is some(spell) {
-      <span>"{describe(spell)}."</span>
-      if stage.frame.obstacle() is some(obstacle) {
-        " " <strong>"Blocked! {explain(obstacle)}"</strong>
-      }
-    } else {
-      "Pick a thing, and try a spell on it."
+view Header() {
+  <header>
+    <h1>"Undo the Afternoon"</h1>
+    if game.round is not none {
+      <button class="ghost" aria-label="The week" on.click={game.go_home()}>
+        <Icon name={icons.calendar_days}/>
+        <span class="wide-only">"The week"</span>
+      </button>
     }
-  </p>
+  </header>
+}
+
+// What's under the room.
+view Controls() {
+  if game.round is some(round) {
+    match round.phase {
+      :ready => <ReadyControls round={round}/>
+      :watching => <WatchingControls round={round}/>
+      else => {}
+    }
+  } else {
+    <Spellbook on.choose={game.practice(value)}/>
+  }
+}
+
+// The sheet of paper beside the room.
+view Scroll() {
+  if game.round is some(round) {
+    <VanishingInk round={round}/>
+  } else {
+    <Home/>
+  }
 }

@@ -25,3 +25,22 @@ pub fn place_of(tab: BrowserTab, thing: Str) -> Text? {
   if tab.count(target) == 0 { return none }
   (try tab.attribute(target, "transform")).cut_text(" scale").0
 }
+
+// Watches the afternoon to its end, and returns each caption that came up.
+pub fn watch(tab: BrowserTab) -> List<Text> {
+  tab.click("Watch the afternoon")
+  var seen = List<Text>()
+  while tab.is_visible("Pause") {
+    if seen.last() != caption(tab) { seen.push(caption(tab)) }
+    wait(1s)
+  }
+
+  seen
+}
+
+// The angle of the clock's hour hand.
+pub fn hour_hand(tab: BrowserTab) -> Text { tab.attribute(css(".hour-hand"), "transform") else "" }
+
+// At noon the wool is unwound, and the unlit candle is shut in the box. Pip winds the wool, opens
+// the box, takes out the candle, shuts the box and lights the candle.
+pub const candle_afternoon = "/?day=wednesday&seed=0"

@@ -29,7 +29,7 @@ pub fn Afternoon.accepts(self, spell: Spell) -> Bool {
 }
 
 pub fn Afternoon.add(edit self, spell: Spell) {
-  require @accepts(spell)
+  proved require @accepts(spell)
 
   @timeline.add(spell)
 }

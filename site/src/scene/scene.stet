@@ -52,6 +52,7 @@ view Placed(pose: Pose, children: view(), ...g) {
   if not pose.is_hidden {
     <g
       class="inked thing"
+      role="presentation"
       transform="translate({pose.at.x.to_fixed(1)} {pose.at.y.to_fixed(1)}) scale({pose.scale.to_fixed(2)})"
       ...
     >

@@ -7,9 +7,13 @@ import ../scene/frame { Frame }
 const longest_gap_ms = 250.0
 
 pub var frame = Frame { before: Room() }
+pub var is_paused = false
+
+pub fn set_paused(paused: Bool) { @is_paused = paused }
 
 pub fn show(room: Room, hour: F64) {
   @frame = Frame { before: room, hour_before: hour, hour_after: hour }
+  @is_paused = false
 }
 
 // Acts out one spell, from where the last one ends, and moves the clock to `hour`.
@@ -22,8 +26,9 @@ pub fn perform(spell: Spell, hour: F64, length: Duration) {
   var progress = 0.0
   while progress < 1.0 {
     now = await Window.next_frame()
-    progress = min(progress + min(now - last, longest_gap_ms) / F64(length.ms()), 1.0)
+    gap = if @is_paused { 0.0 } else { min(now - last, longest_gap_ms) }
     last = now
+    progress = min(progress + gap / F64(length.ms()), 1.0)
     @frame.progress = if is_still { progress.round() } else { progress }
   }
 }

@@ -1,0 +1,32 @@
+.week { display: grid; margin: 0 -0.5rem; padding: 0; list-style: none }
+.week li { margin: 0 }
+.week li + li { border-top: 1px solid var(--rule) }
+
+.week button {
+  display: flex;
+  align-items: center;
+  gap: 0.75rem;
+  width: 100%;
+  padding: 0.5rem;
+  border-radius: 0.5rem;
+  text-align: start;
+}
+
+.week button:hover { background: var(--paper-shade) }
+
+/* The number of spells. */
+.count {
+  display: grid;
+  flex: none;
+  place-items: center;
+  width: 2.3rem;
+  height: 2.3rem;
+  border-radius: 50%;
+  background: var(--ink);
+  color: var(--gold);
+  font: bold 1.1rem var(--font-heading);
+}
+
+.name { display: grid; flex: 1; line-height: 1.25 }
+.name b { font: bold 1.1rem var(--font-heading) }
+.name small { color: var(--faded-ink); font-size: 0.84rem }

@@ -1,0 +1,37 @@
+// The room, and the line of words under it.
+import ../rules/words { describe, explain }
+import ../scene/apprentice { Mood }
+import ../scene/scene { Scene }
+import ../state/game
+import ../state/stage
+
+pub view Theater() {
+  <div class="theater">
+    <Scene frame={stage.frame} things={game.things} mood={mood()} on.pick={game.select(value)}/>
+    <p class="caption" role="status">
+      if stage.frame.spell is some(spell) {
+        <span>"{describe(spell)}."</span>
+        if stage.frame.obstacle() is some(obstacle) {
+          " "
+          <strong>"Blocked! {explain(obstacle)}"</strong>
+        }
+      } else {
+        {stillness()}
+      }
+    </p>
+  </div>
+}
+
+fn mood() -> Mood {
+  round = game.round else return :eager
+  if round.phase == :planning { :sheepish } else { :eager }
+}
+
+// What the caption says while no spell is being cast.
+fn stillness() -> Text {
+  round = game.round else return "This room is for practice. Pick a thing, and try a spell on it."
+  match round.phase {
+    :ready => "Noon on {round.day.title}. This is how the room has to end up."
+    else => "Six o'clock. Oh dear. How did it all go?"
+  }
+}
