@@ -11,6 +11,8 @@
   --faded-ink: #6d5a68;
   --ink: #3b2a3f;
   --gold: #f7c95c;
+  --undone: #1f7a4d;
+  --blocked: #c2281c;
   --radius: 0.6rem;
   --font-heading: "Iowan Old Style", "Palatino Linotype", Palatino, Georgia, "Liberation Serif", serif;
 }
@@ -53,19 +55,21 @@ body { background: var(--night) }
   outline: 0;
   background: var(--paper);
   color: var(--ink);
-  box-shadow: 0 0.5rem 2rem #0006, inset 0 0 3rem #d9b26a40;
+  box-shadow: 0 0.5rem 2rem #0006;
 }
 
 .scroll > * { flex: none }
 .page :is(h2, p, hgroup) { margin: 0 }
-.page h2 { font-size: 1.55rem; line-height: 1.2 }
+.page h2 { font: bold 1.55rem / 1.2 var(--font-heading) }
 .scroll hgroup p { margin-top: 0.2rem; color: var(--faded-ink); font-size: 0.9rem }
 
 .number-tag { flex: none; min-width: 1.3rem; color: var(--faded-ink); font: italic 1rem var(--font-heading); text-align: end }
 
 button.grand { height: auto; padding: 0.7rem 1.4rem; font-size: 1.05rem; font-weight: 600 }
-button.gold { border-color: transparent; background: var(--gold); color: var(--ink) }
-button.gold:hover { background: #ffdc85 }
+.controls button { border-color: transparent; background: var(--tile) }
+.controls button:hover { background: #675489 }
+.controls button.gold { border-color: transparent; background: var(--gold); color: var(--ink) }
+.controls button.gold:hover { background: #ffdc85 }
 
 .scene { display: block; width: 100% }
 

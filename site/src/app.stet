@@ -1,7 +1,10 @@
 import icons { Icon }
 import site
 import ./state/game
+import ./views/diagram { Diagram }
 import ./views/home { Home }
+import ./views/plan { CastingControls, Plan, PlanInProgress }
+import ./views/verdict { Verdict }
 import ./views/spellbook { Spellbook }
 import ./views/theater { Theater }
 import ./views/watching { ReadyControls, VanishingInk, WatchingControls }
@@ -37,7 +40,9 @@ view Controls() {
     match round.phase {
       :ready => <ReadyControls round={round}/>
       :watching => <WatchingControls round={round}/>
-      else => {}
+      :planning => <Spellbook on.choose={plan.write_down(value)}/>
+      :casting => <CastingControls round={round}/>
+      :reviewing => <Verdict round={round}/>
     }
   } else {
     <Spellbook on.choose={game.practice(value)}/>
@@ -47,7 +52,12 @@ view Controls() {
 // The sheet of paper beside the room.
 view Scroll() {
   if game.round is some(round) {
-    <VanishingInk round={round}/>
+    match round.phase {
+      :ready | :watching => <VanishingInk round={round}/>
+      :planning => <Plan round={round}/>
+      :casting => <PlanInProgress round={round}/>
+      :reviewing => <Diagram review={round.review()}/>
+    }
   } else {
     <Home/>
   }

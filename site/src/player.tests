@@ -44,3 +44,22 @@ pub fn hour_hand(tab: BrowserTab) -> Text { tab.attribute(css(".hour-hand"), "tr
 // At noon the wool is unwound, and the unlit candle is shut in the box. Pip winds the wool, opens
 // the box, takes out the candle, shuts the box and lights the candle.
 pub const candle_afternoon = "/?day=wednesday&seed=0"
+
+pub const unwind = Spell.turn(:wool, false)
+pub const snuff = Spell.turn(:candle, false)
+pub const candle_in = Spell.put_in(:candle, :box)
+
+// Watches the candle's afternoon, and writes this plan for it.
+pub fn plan_for_candle(plan: [Spell]) -> BrowserTab {
+  tab = open_game(candle_afternoon)
+  _ = watch(tab)
+  for spell in plan { choose(tab, spell) }
+  tab
+}
+
+pub fn cast(tab: BrowserTab) {
+  tab.click("Cast the plan")
+  tab.click("Skip to the end")
+}
+
+pub fn verdict(tab: BrowserTab) -> Text { tab.texts(css(".verdict h2")).join("") }

@@ -2,7 +2,7 @@
 // it.
 import ./afternoon { Afternoon, cancelled_by }
 import ./room { Obstacle }
-import ./things { Spell }
+import ./things { Spell, Thing }
 import ./timeline { Timeline }
 
 // What came of one spell in the plan. A stray worked but undid nothing of the apprentice's, and a
@@ -39,6 +39,19 @@ pub data Review {
 }
 
 pub fn Review.count(self, mark: Mark) -> Int { @steps.count(step => step.mark() == mark) }
+
+// The things that the steps touch, in the order that they come up.
+pub fn Review.threads(self) -> List<Thing> {
+  Thing.all
+    .filter(thing => @steps.any(step => step.spell.touches(thing)))
+    .sorted_by(thing => @steps.find_where(step => step.spell.touches(thing)) else 0)
+}
+
+// Whether a step above this position has to come before one at or below it, on account of `thing`.
+pub fn Review.binds(self, thing: Thing, at: Int) -> Bool {
+  @steps[..at].any(step => step.spell.touches(thing))
+    and @steps[at..].any(step => step.spell.touches(thing))
+}
 
 pub fn review(afternoon: Afternoon, attempt: Timeline) -> Review {
   var tangle = Tangle { spells: afternoon.spells() }

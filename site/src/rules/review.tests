@@ -95,3 +95,16 @@ test "the review always agrees with the room" (day: Day, seed: u32, slips: List<
   // A step is only missing if the plan doesn't have it.
   for step in found.steps { expect (step.mark() == :missing) == not plan.has(step.spell) }
 }
+
+test "an order wins exactly when it keeps to every thread" (day: Day, seed: u32, swaps: List<u8>) {
+  afternoon = generate(day, seed)
+  found = review(afternoon, afternoon.attempt([]))
+  shown = found.steps.map(step => step.spell)
+  var order = copy shown
+  for at in swaps { order.swap(at % (order.size - 1), at % (order.size - 1) + 1) }
+  keeps_to_threads = found.threads().all(thing => {
+    order.filter(spell => spell.touches(thing)) == shown.filter(spell => spell.touches(thing))
+  })
+
+  expect afternoon.is_undone_by(order) == keeps_to_threads
+}

@@ -1,7 +1,8 @@
 // One afternoon being played, from the first look at the room to the verdict.
 import ./afternoon { Afternoon }
 import ./generator { generate }
-import ./things { Spell }
+import ./review { Review, review }
+import ./things { Spell, Thing }
 import ./timeline { Timeline }
 import ./week { Day }
 
@@ -68,7 +69,15 @@ pub fn Round.revise(edit self, lines: [Line]) {
 
 pub fn Round.attempt(self) -> Timeline { @afternoon.attempt(@plan()) }
 
+pub fn Round.review(self) -> Review { review(@afternoon, @attempt()) }
+
 pub fn Round.is_won(self) -> Bool { @afternoon.is_undone_by(@plan()) }
+
+// The things that the plan doesn't leave as they were at noon.
+pub fn Round.out_of_place(self) -> List<Thing> {
+  end = @attempt().end()
+  Thing.all.filter(thing => end.state(thing) != @afternoon.noon().state(thing))
+}
 
 // Any win earns a star. A first try earns two, or three if it wastes no spell.
 pub fn Round.stars(self) -> Stars {

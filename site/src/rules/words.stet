@@ -27,7 +27,7 @@ table condition(thing: Thing, is_on: Bool) -> Str {
   :cup      | true  => "full"
   :cup      | false => "empty"
   :candle   | true  => "lit"
-  :candle   | false => "out"
+  :candle   | false => "unlit"
   :umbrella | false => "furled"
   :cat      | true  => "awake"
   :cat      | false => "asleep"

@@ -22,6 +22,6 @@ test "a survey leaves out what's under a lid" {
 test "an obstacle names what's in the way" {
   expect explain(:inside(:shoe, :box)) == "The shoe is inside the box."
   expect explain(:occupied(:basket, :cat)) == "The cat is already in the basket."
-  expect explain(:already(:candle, false)) == "The candle is already out."
+  expect explain(:already(:candle, false)) == "The candle is already unlit."
   expect explain(:left_on(:box)) == "The box has to be shut before it can move."
 }

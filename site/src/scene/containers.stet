@@ -17,8 +17,8 @@ pub view Back(container: Thing, open: F64) {
         }
         :basket => {
           <ellipse cy="-42" rx="72" ry="38" fill="#d9a25a"/>
-          <ellipse cy="-42" rx="58" ry="28" class="fine" fill="#fbe3c0"/>
-          <ellipse cy="-42" rx="40" ry="17" fill="none" stroke="#e58b7b" stroke-dasharray="6 7"/>
+          <ellipse cy="-42" rx="58" ry="28" class="fine" fill="#6c8fa8"/>
+          <ellipse cy="-42" rx="40" ry="17" fill="none" stroke="#a9c6d8" stroke-dasharray="6 7"/>
           <ellipse rx="76" ry="11" fill="#54331d"/>
         }
         else => {

@@ -1,5 +1,7 @@
 // What the player is doing, and what each of their choices sets going.
 import router
+import extra/sortable
+import ../rules/review { distances }
 import ../rules/room { Room }
 import ../rules/round { Phase, Round }
 import ../rules/things { Spell, Thing }
@@ -7,7 +9,10 @@ import ../rules/week { Day }
 import ./stage
 
 const dusk = 6.0
+const nightfall = 7.0
 const watching_pace = 2.6s
+const casting_pace = 1.5s
+const blocked_pace = 3s
 const practice_pace = 1.3s
 
 // It's none while the player is practicing.
@@ -53,6 +58,7 @@ fn open(day: Day, seed: u32) {
 fn set_stage(room: Room, hour: F64) {
   practice.stop()
   perform_afternoon.stop()
+  perform_plan.stop()
   @cue = none
   stage.show(room, hour)
 }
@@ -82,4 +88,58 @@ action perform_afternoon() {
 
   _ = move_on(:watching)
   set_stage(afternoon.dusk(), dusk)
+}
+
+pub fn write(spell: Spell) {
+  if edit @round is some(current) { current.write(spell) }
+}
+
+pub fn strike_out(id: Int) {
+  if edit @round is some(current) { current.revise(current.lines.filter(line => line.id != id)) }
+}
+
+pub fn reorder(move: sortable.Move<Int>) {
+  if edit @round is some(current) {
+    var lines = copy current.lines
+    move.apply(edit lines, line => line.id)
+    current.revise(lines)
+  }
+}
+
+pub fn cast() {
+  if move_on(:planning) { perform_plan() }
+}
+
+action perform_plan() {
+  restart if running
+
+  current = @round else return
+  attempt = current.attempt()
+  hours = hours_of(current)
+  for at, spell in attempt.spells {
+    @cue = at
+    pace = if attempt.obstacle(at) is none { casting_pace } else { blocked_pace }
+    await stage.perform(spell, hours[at + 1], pace)
+  }
+
+  finish_casting()
+}
+
+// The clock goes back with each step that's undone, and on toward night with each stray spell.
+fn hours_of(current: Round) -> List<F64> {
+  distances(current.afternoon, current.attempt()).map(distance => {
+    min(dusk * F64(distance) / F64(current.day.spell_count), nightfall)
+  })
+}
+
+pub fn finish_casting() {
+  if not move_on(:casting) { return }
+  current = @round else return
+  set_stage(current.attempt().end(), hours_of(current)[current.lines.size])
+}
+
+// Goes back to the room at dusk, with the plan as it was written.
+pub fn mend() {
+  if not move_on(:reviewing) { return }
+  set_stage((@round else return).afternoon.dusk(), dusk)
 }

@@ -31,7 +31,7 @@
 
 .spellbook :global([role="tab"]:hover) { border-color: var(--gold) }
 
-.spellbook :global([role="tab"][aria-selected="true"]) {
+.spellbook :global([role="tablist"] [aria-selected="true"]) {
   border-color: var(--gold);
   background: var(--paper);
   color: var(--ink);
@@ -50,7 +50,7 @@
   padding: 0;
 }
 
-.spells button {
+.spellbook .spells button {
   justify-content: start;
   gap: 0.5rem;
   height: auto;
@@ -64,7 +64,7 @@
   white-space: normal;
 }
 
-.spells button:hover { background: #fffaf0; box-shadow: 0 0 0 2px var(--gold) }
+.spellbook .spells button:hover { background: #fffaf0; box-shadow: 0 0 0 2px var(--gold) }
 .spells button:active { translate: 0 1px }
 
 .emblem { position: relative; flex: none }

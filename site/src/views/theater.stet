@@ -24,7 +24,11 @@ pub view Theater() {
 
 fn mood() -> Mood {
   round = game.round else return :eager
-  if round.phase == :planning { :sheepish } else { :eager }
+  match round.phase {
+    :planning => :sheepish
+    :reviewing => if round.is_won() { :delighted } else { :sheepish }
+    else => :eager
+  }
 }
 
 // What the caption says while no spell is being cast.
@@ -32,6 +36,11 @@ fn stillness() -> Text {
   round = game.round else return "This room is for practice. Pick a thing, and try a spell on it."
   match round.phase {
     :ready => "Noon on {round.day.title}. This is how the room has to end up."
-    else => "Six o'clock. Oh dear. How did it all go?"
+    :reviewing if round.is_won() => "Noon again, and everything is exactly as it was."
+    :reviewing => "This is the room as your plan leaves it."
+    else => {
+      last = round.lines.last() else return "Six o'clock. Oh dear. How did it all go?"
+      "Your plan ends with step {round.lines.size}: {describe(last.spell)}."
+    }
   }
 }

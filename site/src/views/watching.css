@@ -1,7 +1,10 @@
 .prompt { display: grid; justify-items: center; gap: 0.8rem; padding-block: 0.8rem; text-align: center }
 
 .progress { display: flex; align-items: center; gap: 1rem; padding: 0.8rem 0.5rem; white-space: nowrap }
-.progress progress { flex: 1; min-width: 0; accent-color: var(--gold); --primary: var(--gold) }
+.progress progress { flex: 1; min-width: 0; background: var(--tile) }
+.progress progress::-webkit-progress-bar { background: none }
+.progress progress::-webkit-progress-value { background: var(--gold); transition: none }
+.progress progress::-moz-progress-bar { background: var(--gold) }
 
 .ink { display: grid; margin: 0; padding: 0; list-style: none }
 

@@ -1,0 +1,82 @@
+import test_tabs { BrowserTab, css }
+import ../player { candle_in, cast, plan_for_candle, snuff, unwind }
+import ../rules/samples { open_box, shut_box }
+
+with test_tabs
+
+// The cup is full all afternoon. The wool is forgotten, and the candle goes in before it's snuffed.
+fn muddled() -> BrowserTab {
+  tab = plan_for_candle([
+    open_box,
+    candle_in,
+    snuff,
+    shut_box,
+    :turn(:cup, false),
+    :turn(:cup, false),
+  ])
+  cast(tab)
+  tab
+}
+
+fn in_row(row: Int, selector: Str) -> Text { css(".steps li:nth-child({row}) {selector}") }
+
+// For each of the five rows, whether this half of the thread is drawn as binding.
+fn taut(tab: BrowserTab, thing: Str, half: Str) -> List<Int> {
+  List.filled_by(5, row => tab.count(in_row(row + 1, "[data-thread={thing}] .{half}.taut")))
+}
+
+test "each step says whether it was undone, blocked, out of turn or missing" {
+  tab = muddled()
+  expect tab.texts(css(".steps .note")) == [
+    "Open the box Your step 1.",
+    "Snuff the candle Your step 3.",
+    "Put the candle in the box Your step 2 was blocked. The candle is lit, and would start a fire.",
+    "Shut the box Your step 4 came out of turn.",
+    "Unwind the wool Missing from your plan.",
+  ]
+  expect tab.texts(css(".steps .blocked b")) == ["Put the candle in the box"]
+  expect tab.texts(css(".steps .missing b")) == ["Unwind the wool"]
+  expect tab.texts(css(".key li")) == ["2 undone", "1 blocked", "1 out of turn", "1 missing"]
+}
+
+test "spells that the afternoon didn't call for are listed apart" {
+  expect muddled().texts(css(".extras li")) == [
+    "Empty the cup Your step 5 made a new mess.",
+    "Empty the cup Your step 6 was blocked. The cup is already empty.",
+  ]
+}
+
+test "a thread is drawn thick from its first step to its last" {
+  tab = muddled()
+  expect taut(tab, "box", "below") == [1, 1, 1, 0, 0]
+    and taut(tab, "box", "above") == [0, 1, 1, 1, 0]
+  expect taut(tab, "candle", "below") == [0, 1, 0, 0, 0]
+    and taut(tab, "candle", "above") == [0, 0, 1, 0, 0]
+  expect taut(tab, "wool", "below") == [0, 0, 0, 0, 0]
+    and taut(tab, "wool", "above") == [0, 0, 0, 0, 0]
+}
+
+test "each knot is on its own thing's thread, under that thing's picture" {
+  tab = muddled()
+  spools = List.filled_by(
+    3,
+    at => tab.attribute(css(".spools > :nth-child({at + 1})"), "data-spool") else "",
+  )
+  expect spools == ["box", "candle", "wool"]
+  knots = List.filled_by(5, row => tab.attribute(in_row(row + 1, ".knot"), "x") else "")
+  expect knots == ["16.7%", "50.0%", "50.0%", "16.7%", "83.3%"]
+  expect tab.attribute(in_row(3, ".hitch"), "cx") == "16.7%" and tab.count(css(".hitch")) == 1
+}
+
+test "a clean win is drawn in the player's order, with nothing left over" {
+  tab = plan_for_candle([unwind, open_box, snuff, candle_in, shut_box])
+  cast(tab)
+  expect tab.texts(css(".steps .undone b")) == [
+    "Unwind the wool",
+    "Open the box",
+    "Snuff the candle",
+    "Put the candle in the box",
+    "Shut the box",
+  ]
+  expect tab.count(css(".extras")) == 0
+}

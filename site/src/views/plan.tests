@@ -1,0 +1,91 @@
+import test_tabs { BrowserTab, css, role, wait }
+import ../player {
+  candle_in, caption, cast, choose, hour_hand, plan_for_candle, room_seen, snuff, unwind, verdict,
+}
+import ../rules/samples { open_box, shut_box }
+
+with test_tabs
+
+fn written(tab: BrowserTab) -> List<Text> { tab.texts(css(".line .words")) }
+
+test "writing a plan leaves the room alone" {
+  tab = plan_for_candle([])
+  expect tab.is_disabled("Cast the plan")
+  dusk = room_seen(tab)
+  choose(tab, snuff)
+  choose(tab, open_box)
+  wait(5s)
+  expect written(tab) == ["Snuff the candle", "Open the box"]
+  expect tab.is_visible("Pip cast 5 spells. You've written 2.")
+  expect caption(tab) == "Your plan ends with step 2: Open the box."
+  expect room_seen(tab) == dusk
+}
+
+test "the spellbook has only the day's things" {
+  tab = plan_for_candle([])
+  expect tab.texts(role(:tab)) == ["shoe", "wool", "cup", "candle", "box", "basket"]
+  expect tab.count(css(".spells button")) == 6
+}
+
+test "striking out one of two like steps leaves the other" {
+  tab = plan_for_candle([snuff, unwind, snuff])
+  tab.click("Strike out step 1")
+  expect written(tab) == ["Unwind the wool", "Snuff the candle"]
+  expect tab.texts(css(".line .number-tag")) == ["1", "2"]
+}
+
+test "a step can be dragged to another place" {
+  tab = plan_for_candle([snuff, unwind, open_box])
+  tab.drag(css(".words", text: "Open the box"), css(".words", text: "Unwind the wool"))
+  expect written(tab) == ["Snuff the candle", "Open the box", "Unwind the wool"]
+}
+
+test "an order that isn't the exact reverse wins too" {
+  tab = plan_for_candle([unwind, open_box, snuff, candle_in, shut_box])
+  tab.click("Cast the plan")
+  wait(2s)
+  expect caption(tab) == "Open the box." and hour_hand(tab) == "rotate(144.0)"
+  expect verdict(tab) == ""
+  wait(10s)
+  expect verdict(tab) == "It never happened." and hour_hand(tab) == "rotate(0.0)"
+  expect tab.attribute(css(".verdict .stars"), "aria-label") == "3 of 3 stars"
+  expect tab.count(css(".verdict .earned")) == 3
+  tab.click("On to Thursday")
+  expect caption(tab) == "Noon on Thursday. This is how the room has to end up."
+}
+
+test "a blocked step is shown in the room, and the rest of the plan goes on" {
+  tab = plan_for_candle([open_box, candle_in, snuff, shut_box, unwind])
+  tab.click("Cast the plan")
+  wait(4s)
+  expect caption(tab)
+    == "Put the candle in the box. Blocked! The candle is lit, and would start a fire."
+  expect tab.attribute(css(".blockage"), "data-culprit") == "candle"
+  wait(3.5s)
+  expect tab.count(css(".line .failed")) == 1 and tab.count(css(".line .worked")) == 2
+  wait(10s)
+  expect verdict(tab) == "Not quite: 1 thing isn't as it was."
+  expect tab.texts(css(".wrong b")) == ["The candle is unlit."]
+  expect tab.texts(css(".wrong small")) == ["At noon it was unlit and in the box."]
+}
+
+test "a plan with a blocked step still wins if the room is restored" {
+  tab = plan_for_candle([candle_in, snuff, open_box, candle_in, shut_box, unwind])
+  cast(tab)
+  expect verdict(tab) == "It never happened."
+  expect tab.attribute(css(".verdict .stars"), "aria-label") == "2 of 3 stars"
+}
+
+test "mending starts again from dusk, with the plan as it was" {
+  tab = plan_for_candle([snuff, open_box, candle_in])
+  dusk = room_seen(tab)
+  cast(tab)
+  expect verdict(tab) == "Not quite: 2 things aren't as they were."
+  tab.click("Mend the plan")
+  wait(20s)
+  expect room_seen(tab) == dusk and written(tab).size == 3
+  choose(tab, shut_box)
+  choose(tab, unwind)
+  cast(tab)
+  expect tab.attribute(css(".verdict .stars"), "aria-label") == "1 of 3 stars"
+}

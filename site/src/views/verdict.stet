@@ -1,0 +1,71 @@
+// Whether the room is back as it was, and what to do next.
+import icons { Icon }
+import ../rules/round { Round }
+import ../rules/things { Thing }
+import ../rules/words { state_of }
+import ../scene/picture { Picture }
+import ../state/game
+
+pub view Verdict(round: Round) {
+  <section class="verdict" aria-label="Verdict">
+    if round.is_won() { <Won round={round}/> } else { <Lost round={round}/> }
+  </section>
+}
+
+table praise(stars: Int) -> Str {
+  3    => "First try, and not a spell wasted."
+  2    => "First try. With no spell to spare, it would have been three stars."
+  else => "You mended it, with the diagram's help."
+}
+
+view Won(round: Round) {
+  <header>
+    <h2 tabindex="-1" autofocus>"It never happened."</h2>
+    <StarRow stars={round.stars()}/>
+  </header>
+  <p>{praise(round.stars())}</p>
+  <div class="row">
+    if round.day.next() is some(next) {
+      <button class="gold" on.click={game.start(next)}>
+        "On to {next.title}" <Icon name={icons.arrow_right}/>
+      </button>
+    }
+    <button on.click={game.start(round.day)}>"Another {round.day.title}"</button>
+  </div>
+}
+
+pub view StarRow(stars: Int) {
+  <span class="stars" role="img" aria-label="{stars} of 3 stars">
+    for star in 0..3 {
+      <span class.earned={star < stars}><Icon name={icons.star}/></span>
+    }
+  </span>
+}
+
+view Lost(round: Round) {
+  wrong = round.out_of_place()
+
+  <h2 tabindex="-1" autofocus>
+    "Not quite: {wrong.size.with_noun("thing isn't as it was", "things aren't as they were")}."
+  </h2>
+  <ul class="wrong">
+    for thing in wrong key thing { <Difference round={round} thing={thing}/> }
+  </ul>
+  <div class="row">
+    <button class="gold" on.click={game.mend()}><Icon name={icons.pencil}/>"Mend the plan"</button>
+    <button on.click={game.start(round.day)}>"Another {round.day.title}"</button>
+  </div>
+}
+
+view Difference(round: Round, thing: Thing) {
+  now = round.attempt().end()
+
+  <li>
+    <Picture thing={thing} is_on={now.is_on(thing)}/>
+    <span>
+      <b>"The {thing.name} is {state_of(thing, now)}."</b>
+      " "
+      <small>"At noon it was {state_of(thing, round.afternoon.noon())}."</small>
+    </span>
+  </li>
+}
