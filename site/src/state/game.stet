@@ -1,28 +1,21 @@
 // What the player is doing, and what each of their choices sets going.
 import router
 import extra/sortable
-import ../rules/review { distances }
 import ../rules/room { Room }
 import ../rules/round { Phase, Round }
 import ../rules/things { Spell, Thing }
+import ../rules/timeline { play }
 import ../rules/week { Day }
-import ./stage
+import ./acting
 
-const dusk = 6.0
-const nightfall = 7.0
-const watching_pace = 2.6s
-const casting_pace = 1.5s
-const blocked_pace = 3s
-const practice_pace = 1.3s
+// How long the room stays as a replay leaves it.
+const lingering = 2s
 
 // It's none while the player is practicing.
 pub var round: Round? = none
 
 // The thing whose page of the spellbook is open.
 pub var selected = Thing.shoe
-
-// The position of the spell that's being acted out, in the afternoon or in the plan.
-pub var cue: Int? = none
 
 pub live things: List<Thing> = @round?.day.things() else Thing.all
 
@@ -39,55 +32,44 @@ task follow_link {
 
 pub fn go_home() {
   @round = none
-  set_stage(
-    Room().after(:turn(:box, true)).after(:turn(:cup, true)).after(:turn(:umbrella, true)),
-    0,
-  )
+  settle()
 }
 
 pub fn start(day: Day) { open(day, u32(Random.below(1_000_000))) }
 
 fn open(day: Day, seed: u32) {
-  fresh = Round(day, seed)
-  set_stage(fresh.afternoon.noon(), 0)
-  @round = fresh
+  @round = Round(day, seed)
   @selected = :shoe
+  settle()
 }
 
-// Stops whatever is being acted out, and shows this room instead.
-fn set_stage(room: Room, hour: F64) {
+// Stops whatever is being acted out, and shows the room that suits the phase.
+fn settle() {
   practice.stop()
   perform_afternoon.stop()
   perform_plan.stop()
-  @cue = none
-  stage.show(room, hour)
-}
-
-fn move_on(from: Phase) -> Bool {
-  if edit @round is some(current) { current.move_on(from) } else { false }
-}
-
-pub action practice(spell: Spell) {
-  restart if running
-
-  await stage.perform(spell, 0, practice_pace)
-}
-
-pub fn watch() {
-  if move_on(:ready) { perform_afternoon() }
-}
-
-action perform_afternoon() {
-  restart if running
-
-  afternoon = (@round else return).afternoon
-  for at, spell in afternoon.spells() {
-    @cue = at
-    await stage.perform(spell, dusk * F64(at + 1) / F64(afternoon.spells().size), watching_pace)
+  replay.stop()
+  demonstrate.stop()
+  current = @round else return acting.show_noon(practice_room())
+  afternoon = current.afternoon
+  match current.phase {
+    :ready | :watching => acting.show_noon(afternoon.noon())
+    :planning | :casting => acting.show_end(afternoon, afternoon.attempt([]))
+    :reviewing => acting.show_end(afternoon, current.attempt())
   }
+}
 
-  _ = move_on(:watching)
-  set_stage(afternoon.dusk(), dusk)
+fn practice_room() -> Room {
+  play(Room(), [:turn(:box, true), :turn(:cup, true), :turn(:umbrella, true)]).end()
+}
+
+// Ends the phase `from`, if the round is still there, and starts the next.
+pub fn move_on(from: Phase) {
+  has_moved = if edit @round is some(current) { current.move_on(from) } else { false }
+  if not has_moved { return }
+  settle()
+  if from == :ready { perform_afternoon() }
+  if from == :planning { perform_plan() }
 }
 
 pub fn write(spell: Spell) {
@@ -106,40 +88,48 @@ pub fn reorder(move: sortable.Move<Int>) {
   }
 }
 
-pub fn cast() {
-  if move_on(:planning) { perform_plan() }
+pub action practice(spell: Spell) {
+  restart if running
+
+  await acting.perform_practice(spell)
+}
+
+action perform_afternoon() {
+  restart if running
+
+  current = @round else return
+  await acting.perform_afternoon(current.afternoon)
+  move_on(:watching)
 }
 
 action perform_plan() {
   restart if running
 
   current = @round else return
-  attempt = current.attempt()
-  hours = hours_of(current)
-  for at, spell in attempt.spells {
-    @cue = at
-    pace = if attempt.obstacle(at) is none { casting_pace } else { blocked_pace }
-    await stage.perform(spell, hours[at + 1], pace)
-  }
-
-  finish_casting()
+  await acting.perform_attempt(current.afternoon, current.attempt())
+  move_on(:casting)
 }
 
-// The clock goes back with each step that's undone, and on toward night with each stray spell.
-fn hours_of(current: Round) -> List<F64> {
-  distances(current.afternoon, current.attempt()).map(distance => {
-    min(dusk * F64(distance) / F64(current.day.spell_count), nightfall)
-  })
-}
+// Acts out one step of the plan again, once the verdict is in.
+pub action replay(at: Int) {
+  restart if running
 
-pub fn finish_casting() {
-  if not move_on(:casting) { return }
   current = @round else return
-  set_stage(current.attempt().end(), hours_of(current)[current.lines.size])
+  demonstrate.stop()
+  acting.drop_cue()
+  await acting.perform_step(current.afternoon, current.attempt(), at)
+  await sleep(lingering)
+  settle()
 }
 
-// Goes back to the room at dusk, with the plan as it was written.
-pub fn mend() {
-  if not move_on(:reviewing) { return }
-  set_stage((@round else return).afternoon.dusk(), dusk)
+// Acts out the diagram's steps, which are a way to win.
+pub action demonstrate() {
+  restart if running
+
+  current = @round else return
+  replay.stop()
+  solution = current.review().steps.map(step => step.spell)
+  await acting.perform_attempt(current.afternoon, current.afternoon.attempt(solution))
+  await sleep(lingering)
+  settle()
 }

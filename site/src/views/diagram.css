@@ -24,6 +24,9 @@ li { margin: 0 }
 .steps li { min-height: min(24rem / var(--steps), 4.4rem) }
 .steps li:not(.undone) { background: color-mix(in srgb, var(--mark) 9%, transparent) }
 
+.steps li[aria-current] { background: var(--gold) }
+.replay { flex: none; align-self: center; margin-inline-start: -0.5rem; color: var(--faded-ink) }
+
 .strip { position: relative; flex: none; width: calc(var(--threads) * var(--gap)) }
 .strip > svg { position: absolute; inset: 0; width: 100%; height: 100%; overflow: visible }
 .strip line { stroke-width: 1.5; opacity: 0.3 }

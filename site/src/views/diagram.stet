@@ -1,9 +1,12 @@
 // The afternoon's undoing, drawn as threads. Each thing has one, and each step is a knot in the
 // threads of the things that it touches. Steps that share a thread have to keep their order.
+import icons { Icon }
 import ../rules/review { Cast, Mark, Review, Step }
-import ../rules/things { Thing }
+import ../rules/things { Spell, Thing }
 import ../rules/words { describe, explain }
 import ../scene/picture { Portrait }
+import ../state/acting
+import ../state/game
 
 table color(thing: Thing) -> Literal {
   :shoe     => "#d9503f"
@@ -39,13 +42,9 @@ pub view Diagram(review: Review) {
     </div>
     <ol class="steps">
       for at, step in review.steps key at {
-        <li class={step.mark().name}>
+        <li class={step.mark().name} aria-current={if acting.cue == at { "step" } else { none }}>
           <Strip review={review} at={at}/>
-          <span class="note">
-            <b>{describe(step.spell)}</b>
-            " "
-            <small>{remark(step)}</small>
-          </span>
+          <Note spell={step.spell} cast={step.cast} remark={remark(step)}/>
         </li>
       }
     </ol>
@@ -68,6 +67,37 @@ fn remark(step: Step) -> Text {
     :blocked(obstacle) => "Your step {cast.at + 1} was blocked. {explain(obstacle)}"
     :stray | :detour => "Your step {cast.at + 1} came out of turn."
   }
+}
+
+fn remark_on_extra(cast: Cast) -> Text {
+  match cast.fate {
+    :blocked(obstacle) => "Your step {cast.at + 1} was blocked. {explain(obstacle)}"
+    :stray => "Your step {cast.at + 1} made a new mess."
+    :undid | :detour => "Your step {cast.at + 1} and another canceled out."
+  }
+}
+
+view Note(spell: Spell, cast: Cast?, remark: Str) {
+  <span class="note">
+    <b>{describe(spell)}</b>
+    " "
+    <small>{remark}</small>
+  </span>
+  if cast is some(tried) {
+    <button
+      class="ghost icon small replay"
+      aria-label="Replay step {tried.at + 1}"
+      on.click={replay(tried.at)}
+    >
+      <Icon name={icons.play}/>
+    </button>
+  }
+}
+
+// On a phone, the room is above the diagram and out of sight.
+fn replay(at: Int) {
+  Window.scroll("html", 0, 0)
+  game.replay(at)
 }
 
 // One row's slice of the threads. It's as tall as the row's words, so heights are percentages.
@@ -125,17 +155,7 @@ view Extras(casts: [Cast]) {
   <ul class="extras">
     for cast in casts key cast.at {
       <li class.blocked={cast.fate != :detour}>
-        <span class="note">
-          <b>{describe(cast.spell)}</b>
-          " "
-          <small>
-            match cast.fate {
-              :blocked(obstacle) => "Your step {cast.at + 1} was blocked. {explain(obstacle)}"
-              :stray => "Your step {cast.at + 1} made a new mess."
-              else => "Your step {cast.at + 1} and another canceled out."
-            }
-          </small>
-        </span>
+        <Note spell={cast.spell} cast={cast} remark={remark_on_extra(cast)}/>
       </li>
     }
   </ul>

@@ -1,5 +1,7 @@
-import test_tabs { BrowserTab, css }
-import ../player { candle_in, cast, plan_for_candle, snuff, unwind }
+import test_tabs { BrowserTab, css, wait }
+import ../player {
+  candle_in, caption, cast, hour_hand, plan_for_candle, room_seen, snuff, unwind, verdict,
+}
 import ../rules/samples { open_box, shut_box }
 
 with test_tabs
@@ -79,4 +81,38 @@ test "a clean win is drawn in the player's order, with nothing left over" {
     "Shut the box",
   ]
   expect tab.count(css(".extras")) == 0
+}
+
+test "a step is replayed in the room as it found it, and then the outcome comes back" {
+  tab = muddled()
+  outcome = room_seen(tab)
+  tab.click("Replay step 2")
+  wait(2s)
+  expect caption(tab).starts_with("Put the candle in the box. Blocked!")
+  expect room_seen(tab).contains("The candle is lit. The box is open.")
+  wait(5s)
+  expect room_seen(tab) == outcome and caption(tab) == "This is the room as your plan leaves it."
+}
+
+test "being shown how takes the room back to noon, but isn't a win" {
+  tab = muddled()
+  tab.click("Show me how")
+  wait(4s)
+  expect tab.texts(css(".steps [aria-current] b")) == ["Put the candle in the box"]
+  expect caption(tab) == "Put the candle in the box."
+  wait(5.5s)
+  expect hour_hand(tab) == "rotate(0.0)" and room_seen(tab).contains("The wool is unwound.")
+  wait(5s)
+  expect verdict(tab).starts_with("Not quite") and room_seen(tab).contains("The wool is wound.")
+}
+
+test "mending in the middle of a replay stops it" {
+  for button in ["Show me how", "Replay step 1"] {
+    tab = muddled()
+    tab.click(button)
+    wait(1s)
+    tab.click("Mend the plan")
+    wait(20s)
+    expect hour_hand(tab) == "rotate(180.0)" and room_seen(tab).contains("The candle is lit.")
+  }
 }

@@ -5,6 +5,7 @@ import ../rules/round { Round }
 import ../rules/things { Spell }
 import ../rules/words { describe, explain }
 import ../scene/picture { SpellPicture }
+import ../state/acting
 import ../state/game
 import ./watching { Progress }
 
@@ -51,7 +52,11 @@ pub view Plan(round: Round) {
       </Sortable>
     }
   </div>
-  <button class="primary grand" disabled={round.lines.is_empty()} on.click={game.cast()}>
+  <button
+    class="primary grand"
+    disabled={round.lines.is_empty()}
+    on.click={game.move_on(:planning)}
+  >
     <Icon name={icons.wand_sparkles}/>
     "Cast the plan"
   </button>
@@ -65,7 +70,7 @@ view Words(at: Int, spell: Spell) {
 
 pub view CastingControls(round: Round) {
   <Progress count={round.lines.size}>
-    <button autofocus on.click={game.finish_casting()}>
+    <button autofocus on.click={game.move_on(:casting)}>
       <Icon name={icons.fast_forward}/>
       "Skip to the end"
     </button>
@@ -75,7 +80,7 @@ pub view CastingControls(round: Round) {
 // The plan, ticked off as far as the room has got.
 pub view PlanInProgress(round: Round) {
   attempt = round.attempt()
-  cue = game.cue else 0
+  cue = acting.cue else 0
 
   <hgroup>
     <h2>"Your plan"</h2>

@@ -48,13 +48,16 @@ view Lost(round: Round) {
   <h2 tabindex="-1" autofocus>
     "Not quite: {wrong.size.with_noun("thing isn't as it was", "things aren't as they were")}."
   </h2>
+  <div class="row">
+    <button class="gold" on.click={game.move_on(:reviewing)}>
+      <Icon name={icons.pencil}/>"Mend the plan"
+    </button>
+    <button on.click={game.demonstrate()}><Icon name={icons.play}/>"Show me how"</button>
+    <button on.click={game.start(round.day)}>"Another {round.day.title}"</button>
+  </div>
   <ul class="wrong">
     for thing in wrong key thing { <Difference round={round} thing={thing}/> }
   </ul>
-  <div class="row">
-    <button class="gold" on.click={game.mend()}><Icon name={icons.pencil}/>"Mend the plan"</button>
-    <button on.click={game.start(round.day)}>"Another {round.day.title}"</button>
-  </div>
 }
 
 view Difference(round: Round, thing: Thing) {

@@ -3,13 +3,14 @@ import icons { Icon }
 import ../rules/round { Round }
 import ../rules/words { describe }
 import ../scene/picture { SpellPicture }
+import ../state/acting
 import ../state/game
 import ../state/stage
 
 pub view ReadyControls(round: Round) {
   <div class="prompt">
     <p>"Pip is about to cast {round.day.spell_count} spells, and you'll only see them once."</p>
-    <button class="gold grand" autofocus on.click={game.watch()}>
+    <button class="gold grand" autofocus on.click={game.move_on(:ready)}>
       <Icon name={icons.eye}/>
       "Watch the afternoon"
     </button>
@@ -27,7 +28,7 @@ pub view WatchingControls(round: Round) {
 
 // How far through `count` spells the room has got.
 pub view Progress(count: Int, children: view()) {
-  number = (game.cue else 0) + 1
+  number = (acting.cue else 0) + 1
 
   <div class="progress">
     <span>"Spell {number} of {count}"</span>
@@ -50,10 +51,10 @@ pub view VanishingInk(round: Round) {
     for at, spell in round.afternoon.spells() key at {
       <li>
         <span class="number-tag">{at + 1}</span>
-        if game.cue == at {
+        if acting.cue == at {
           <SpellPicture spell={spell}/>
           <b>{describe(spell)}</b>
-        } else if at < (game.cue else 0) {
+        } else if at < (acting.cue else 0) {
           <span class="smudge" role="img" aria-label="Faded"></span>
         }
       </li>
