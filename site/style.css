@@ -89,7 +89,8 @@ button.grand { height: auto; padding: 0.7rem 1.4rem; font-size: 1.05rem; font-we
   .page > header, .page > main { max-width: 44rem }
   .page > header h1 { font-size: 1.25rem }
   .page > main { grid-template: "theater" "controls" "scroll" / minmax(0, 1fr) }
-  .page > main.at-home { grid-template-areas: "scroll" "theater" "controls" }
+  .page > main.at-home { grid-template-areas: "intro" "theater" "controls" "scroll" }
+  .at-home .scroll { display: contents }
   .controls { min-height: 0 }
   .scroll { contain: none; overflow: visible; padding: 1rem }
   .caption { min-height: 3.1rem; font-size: 1.02rem }

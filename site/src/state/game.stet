@@ -7,6 +7,7 @@ import ../rules/things { Spell, Thing }
 import ../rules/timeline { play }
 import ../rules/week { Day }
 import ./acting
+import ./saved
 
 // How long the room stays as a replay leaves it.
 const lingering = 2s
@@ -70,6 +71,7 @@ pub fn move_on(from: Phase) {
   settle()
   if from == :ready { perform_afternoon() }
   if from == :planning { perform_plan() }
+  if from == :casting and @round is some(current) { saved.record(current.day, current.stars()) }
 }
 
 pub fn write(spell: Spell) {

@@ -2,29 +2,48 @@
 import icons { Icon }
 import ../rules/week { Day }
 import ../state/game
+import ../state/saved
+import ./verdict { StarRow }
 
 pub view Home() {
-  <h2>"Pip has been at the wand again."</h2>
-  <p>
-    "Watch the spells " <em>"once"</em>
-    ". Then undo them from memory, in any order that really puts the room back."
-  </p>
-  <button class="primary grand" on.click={game.start(:monday)}>
-    <Icon name={icons.wand_sparkles}/>
-    "Play Monday"
+  suggestion = saved.scores.suggestion()
+
+  <section class="intro">
+    <h2>"Pip has been at the wand again."</h2>
+    <p>
+      "Watch the apprentice's spells "
+      <em>"once"</em>
+      ". Then undo them from memory, in any order that really puts the room back."
+    </p>
+    <button class="primary grand" on.click={game.start(suggestion)}>
+      <Icon name={icons.wand_sparkles}/>
+      "Play {suggestion.title}"
+    </button>
+  </section>
+  <section class="week">
+    <header>
+      <h3>"Spells each day"</h3>
+      <span>"{saved.scores.total()} of {3 * Day.all.size} stars"</span>
+    </header>
+    <ul>
+      for day in Day.all key day { <li><DayButton day={day}/></li> }
+    </ul>
+  </section>
+}
+
+view DayButton(day: Day) {
+  stars = saved.scores.stars(day)
+
+  <button
+    class="plain"
+    aria-label="{day.title}, {day.spell_count} spells, {stars} of 3 stars"
+    on.click={game.start(day)}
+  >
+    <span class="count">{day.spell_count}</span>
+    <span class="name">
+      <b>{day.title}</b>
+      <small>{day.news}</small>
+    </span>
+    <StarRow stars={stars}/>
   </button>
-  <ul class="week" aria-label="The week">
-    for day in Day.all key day {
-      <li>
-        <button
-          class="plain"
-          aria-label="{day.title}, {day.spell_count} spells"
-          on.click={game.start(day)}
-        >
-          <span class="count">{day.spell_count}</span>
-          <span class="name"><b>{day.title}</b> <small>{day.news}</small></span>
-        </button>
-      </li>
-    }
-  </ul>
 }

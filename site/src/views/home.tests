@@ -1,0 +1,37 @@
+import test_tabs { css, wait }
+import ../player { candle_in, cast, open_game, plan_for_candle, snuff, unwind }
+import ../rules/samples { open_box, shut_box }
+
+with test_tabs
+
+test "a win's stars are kept, and a worse win doesn't lower them" {
+  tab = plan_for_candle([unwind, open_box, snuff, candle_in, shut_box])
+  cast(tab)
+  tab.reload()
+  expect tab.is_visible("Wednesday, 5 spells, 3 of 3 stars") and tab.is_visible("3 of 21 stars")
+
+  again = plan_for_candle([unwind, unwind, open_box, snuff, candle_in, shut_box])
+  cast(again)
+  again.click("The week")
+  expect again.is_visible("3 of 21 stars")
+  expect again.count(css(".week li:nth-child(3) .earned")) == 3 and again.count(css(".earned")) == 3
+}
+
+test "a loss earns nothing, even after being shown how" {
+  tab = plan_for_candle([unwind])
+  cast(tab)
+  tab.click("Show me how")
+  wait(20s)
+  tab.click("The week")
+  expect tab.is_visible("0 of 21 stars")
+}
+
+test "scores that can't be read don't stop the game" {
+  tab = open_game()
+  tab.store(:local, "undo-the-afternoon.scores", `{"best":[["monday",2]]}`)
+  tab.reload()
+  expect tab.is_visible("Play Tuesday") and tab.is_visible("2 of 21 stars")
+  tab.store(:local, "undo-the-afternoon.scores", `{"best":[["monday",99]]}`)
+  tab.reload()
+  expect tab.is_visible("Play Monday") and tab.is_visible("0 of 21 stars")
+}
