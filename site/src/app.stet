@@ -1,6 +1,7 @@
 import icons { Icon }
 import site
 import ./state/game
+import ./state/saved
 import ./views/diagram { Diagram }
 import ./views/home { Home }
 import ./views/plan { CastingControls, Plan, PlanInProgress }
@@ -31,6 +32,14 @@ view Header() {
         <span class="wide-only">"The week"</span>
       </button>
     }
+    <button
+      class="ghost icon"
+      aria-label="Sound"
+      aria-pressed={saved.has_sound}
+      on.click={saved.toggle_sound()}
+    >
+      <Icon name={if saved.has_sound { icons.volume_2 } else { icons.volume_x }}/>
+    </button>
   </header>
 }
 

@@ -1,4 +1,4 @@
-import test_tabs { css, role, wait }
+import test_tabs { css, open_tab, wait }
 import ./player { caption, choose, open_game, place_of, room_seen }
 
 with test_tabs
@@ -77,4 +77,19 @@ test "clicking a thing in the room opens its page of the spellbook" {
     "Put the basket in the trunk",
     "Take the basket out of the trunk",
   ]
+}
+
+test "sound starts on, plays without a fault, and stays off once it's turned off" {
+  set_time_limit(120s)
+  tab = open_tab("/")
+  expect tab.attribute("Sound", "aria-pressed") == "true"
+  choose(tab, :turn(:shoe, true))
+  choose(tab, :turn(:shoe, true))
+  wait(1s)
+  expect caption(tab) == "Tie the shoe. Blocked! The shoe is already tied."
+  expect tab.browser_messages().is_empty()
+
+  tab.click("Sound")
+  tab.reload()
+  expect tab.attribute("Sound", "aria-pressed") == "false"
 }

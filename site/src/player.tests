@@ -3,8 +3,10 @@ import test_tabs { BrowserTab, css, open_tab, role, wait }
 import ./rules/things { Spell }
 import ./rules/words { describe }
 
+// Sound needs Chromium, which is slow, so it's off unless a test turns it on.
 pub fn open_game(address: Str = "/") -> BrowserTab {
   tab = open_tab(address)
+  tab.store(:local, "undo-the-afternoon.sound", "false")
   tab.set_frame_rate(5)
   tab
 }

@@ -5,9 +5,11 @@ import ../rules/room { Room }
 import ../rules/round { Phase, Round }
 import ../rules/things { Spell, Thing }
 import ../rules/timeline { play }
+import ../rules/tunes { winning_tune }
 import ../rules/week { Day }
 import ./acting
 import ./saved
+import ./sound
 
 // How long the room stays as a replay leaves it.
 const lingering = 2s
@@ -71,7 +73,14 @@ pub fn move_on(from: Phase) {
   settle()
   if from == :ready { perform_afternoon() }
   if from == :planning { perform_plan() }
-  if from == :casting and @round is some(current) { saved.record(current.day, current.stars()) }
+  if from == :casting { reward() }
+}
+
+fn reward() {
+  current = @round else return
+  if not current.is_won() { return }
+  saved.record(current.day, current.stars())
+  sound.play(winning_tune)
 }
 
 pub fn write(spell: Spell) {

@@ -1,7 +1,9 @@
 // What the picture of the room is showing, and the clock that moves it.
 import ../rules/room { Room }
 import ../rules/things { Spell }
+import ../rules/tunes { blocked_tune, tune }
 import ../scene/frame { Frame }
+import ./sound
 
 // A hidden tab gets no frames. Limiting the gap between two means that no spell goes unseen.
 const longest_gap_ms = 250.0
@@ -19,6 +21,7 @@ pub fn show(room: Room, hour: F64) {
 // Acts out one spell, from where the last one ends, and moves the clock to `hour`.
 pub fn perform(spell: Spell, hour: F64, length: Duration) {
   @frame = Frame { before: @frame.after(), spell, hour_before: @frame.hour_after, hour_after: hour }
+  sound.play(if @frame.obstacle() is none { tune(spell) } else { blocked_tune })
 
   // Someone who has asked for less motion sees just the room before and the room after.
   is_still = Window.matches_media("(prefers-reduced-motion: reduce)")
