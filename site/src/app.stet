@@ -1,8 +1,10 @@
 import icons { Icon }
 import site
+import widgets/toasts
 import ./state/game
 import ./state/saved
 import ./views/diagram { Diagram }
+import ./views/help { Help }
 import ./views/home { Home }
 import ./views/plan { CastingControls, Plan, PlanInProgress }
 import ./views/verdict { Verdict }
@@ -20,10 +22,13 @@ view Page() {
       <div class="controls" tabindex="-1"><Controls/></div>
       <div class="scroll light" tabindex="-1"><Scroll/></div>
     </main>
+    <toasts.ToastList/>
   </div>
 }
 
 view Header() {
+  var shows_help = false
+
   <header>
     <h1>"Undo the Afternoon"</h1>
     if game.round is not none {
@@ -33,6 +38,17 @@ view Header() {
       </button>
     }
     <button
+      class="ghost"
+      aria-label="How to play"
+      on.click={
+        game.pause()
+        @shows_help = true
+      }
+    >
+      <Icon name={icons.book_open}/>
+      <span class="wide-only">"How to play"</span>
+    </button>
+    <button
       class="ghost icon"
       aria-label="Sound"
       aria-pressed={saved.has_sound}
@@ -41,6 +57,7 @@ view Header() {
       <Icon name={if saved.has_sound { icons.volume_2 } else { icons.volume_x }}/>
     </button>
   </header>
+  if @shows_help { <Help on.close={@shows_help = false}/> }
 }
 
 // What's under the room.

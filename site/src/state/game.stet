@@ -10,6 +10,7 @@ import ../rules/week { Day }
 import ./acting
 import ./saved
 import ./sound
+import ./stage
 
 // How long the room stays as a replay leaves it.
 const lingering = 2s
@@ -81,6 +82,11 @@ fn reward() {
   if not current.is_won() { return }
   saved.record(current.day, current.stars())
   sound.play(winning_tune)
+}
+
+// Only the afternoon pauses, since it's the one thing that can't be seen again.
+pub fn pause() {
+  if @round?.phase == :watching { stage.set_paused(true) }
 }
 
 pub fn write(spell: Spell) {

@@ -5,6 +5,7 @@ import ../rules/things { Thing }
 import ../rules/words { state_of }
 import ../scene/picture { Picture }
 import ../state/game
+import ./share { ShareButton }
 
 pub view Verdict(round: Round) {
   <section class="verdict" aria-label="Verdict">
@@ -31,6 +32,7 @@ view Won(round: Round) {
       </button>
     }
     <button on.click={game.start(round.day)}>"Another {round.day.title}"</button>
+    <ShareButton round={round}/>
   </div>
 }
 
@@ -54,6 +56,7 @@ view Lost(round: Round) {
     </button>
     <button on.click={game.demonstrate()}><Icon name={icons.play}/>"Show me how"</button>
     <button on.click={game.start(round.day)}>"Another {round.day.title}"</button>
+    <ShareButton round={round}/>
   </div>
   <ul class="wrong">
     for thing in wrong key thing { <Difference round={round} thing={thing}/> }

@@ -1,0 +1,44 @@
+// How to play, and the rules of the room.
+import widgets/dialog
+import ../rules/things { Thing }
+import ../scene/picture { Picture }
+
+pub view Help(on.close) {
+  <dialog.Dialog class="help light" aria-label="How to play" on.close={on.close()}>
+    <h2 tabindex="-1" autofocus>"How to play"</h2>
+    <ol>
+      <li><b>"Watch. "</b> "Pip casts a string of spells, just once."</li>
+      <li><b>"Plan. "</b> "Choose the opposite spells from memory, and drag them into order."</li>
+      <li>
+        <b>"Cast. "</b> "You win if every thing ends up exactly as it was at noon, by any route."
+      </li>
+    </ol>
+    <h3>"The rules of the room"</h3>
+    <ul>
+      <Rule thing={:shoe} is_on={true}>
+        "A thing has to come out of its container before anything else can be done to it."
+      </Rule>
+      <Rule thing={:box} is_on={true}>
+        "A container holds one thing, and has to be open for it to go in or out."
+      </Rule>
+      <Rule thing={:basket} is_on={false}>
+        "The box fits in the basket, and both fit in the trunk, but only when they're shut."
+      </Rule>
+      <Rule thing={:cat} is_on={true}>
+        "A full cup, a lit candle, an open umbrella and a wakeful cat can't be put away."
+      </Rule>
+    </ul>
+    <p>
+      "A spell that can't be cast changes nothing, and Pip goes on to the next. One that's cast out of turn works, but undoes nothing, because another step had to come first."
+    </p>
+    <p>"Any win earns a star. A first try earns two, or three if it wastes no spell."</p>
+    <footer><button class="primary" on.click={on.close()}>"Got it"</button></footer>
+  </dialog.Dialog>
+}
+
+view Rule(thing: Thing, is_on: Bool, children: view()) {
+  <li>
+    <Picture thing={thing} is_on={is_on}/>
+    <span>children()</span>
+  </li>
+}

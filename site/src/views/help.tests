@@ -1,0 +1,25 @@
+import test_tabs { wait }
+import ../player { candle_afternoon, caption, open_game, plan_for_candle, snuff, verdict }
+
+with test_tabs
+
+test "opening the help pauses the afternoon, so that no spell is missed" {
+  tab = open_game(candle_afternoon)
+  tab.click("Watch the afternoon")
+  wait(1s)
+  tab.click("How to play")
+  expect tab.is_visible("The rules of the room")
+  wait(30s)
+  tab.click("Got it")
+  expect not tab.is_visible("The rules of the room")
+  expect caption(tab) == "Wind the wool." and tab.is_visible("Go on")
+}
+
+test "opening the help doesn't strand a plan that's being cast" {
+  tab = plan_for_candle([snuff])
+  tab.click("Cast the plan")
+  tab.click("How to play")
+  tab.press("escape")
+  wait(5s)
+  expect verdict(tab).starts_with("Not quite")
+}
