@@ -26,12 +26,14 @@ body { background: var(--night) }
 
   /* The room is as wide as it can be while the spellbook still fits under it. */
   --room-width: clamp(36rem, (100dvh - 19.5rem) * 960 / 560, 66rem);
-  --scroll-width: 27rem;
+  --scroll-width: clamp(23rem, 36vw, 30rem);
 }
 
 .page > header, .page > main { max-width: calc(var(--room-width) + var(--scroll-width) + 1.25rem); margin-inline: auto }
 .page > header { display: flex; align-items: center; gap: 0.25rem; min-height: 3.5rem }
 .page > header h1 { margin: 0 auto 0 0; color: var(--paper); font-size: 1.6rem; font-style: italic }
+.page > header button { background: none; color: var(--paper) }
+.page > header button:hover { background: var(--tile) }
 
 .page > main {
   display: grid;
@@ -72,6 +74,8 @@ button.grand { height: auto; padding: 0.7rem 1.4rem; font-size: 1.05rem; font-we
 .controls button.gold:hover { background: #ffdc85 }
 
 .scene { display: block; width: 100% }
+.scene .twinkle { opacity: 0 }
+.can-pick .thing { cursor: pointer }
 
 .caption {
   min-height: 2.9rem;
@@ -92,6 +96,9 @@ button.grand { height: auto; padding: 0.7rem 1.4rem; font-size: 1.05rem; font-we
   .page > main.at-home { grid-template-areas: "intro" "theater" "controls" "scroll" }
   .at-home .scroll { display: contents }
   .controls { min-height: 0 }
+
+  /* On a phone that's on its side, the room shrinks to keep its caption in view. */
+  .theater { justify-self: center; width: min(100%, max(20rem, (100dvh - 7.5rem) * 960 / 560)) }
   .scroll { contain: none; overflow: visible; padding: 1rem }
   .caption { min-height: 3.1rem; font-size: 1.02rem }
 }
@@ -109,9 +116,11 @@ button.grand { height: auto; padding: 0.7rem 1.4rem; font-size: 1.05rem; font-we
   .scene .steam { animation: drift 2.4s ease-in-out infinite alternate }
   .scene .flame { animation: flicker 0.7s ease-in-out infinite alternate }
   .scene .hopping { animation: hop 0.32s ease-out 8 alternate }
+  .scene .twinkle { animation: twinkle 1.1s ease-in-out 3 backwards }
   .scene .blockage > * { animation: shudder 0.4s }
 }
 
+@keyframes twinkle { from { scale: 0; opacity: 1 } 50% { scale: 2.2; opacity: 1 } to { scale: 0; rotate: 90deg; opacity: 1 } }
 @keyframes hop { to { translate: 0 -22px } }
 @keyframes shudder { 20%, 60% { translate: -6px 0 } 40%, 80% { translate: 6px 0 } }
 @keyframes drift { to { translate: 2px -5px; opacity: 0.55 } }

@@ -93,3 +93,21 @@ test "sound starts on, plays without a fault, and stays off once it's turned off
   tab.reload()
   expect tab.attribute("Sound", "aria-pressed") == "false"
 }
+
+test "on a phone, nothing is too wide, and the room is in view when a plan is cast" {
+  set_time_limit(120s)
+  tab = open_game()
+  tab.resize(360, 640)
+  expect not tab.overflows_horizontally(css("html"))
+  tab.click("Sunday, 12 spells, 0 of 3 stars")
+  expect tab.bounding_box(css(".scene")).y >= 0.0
+  tab.click("Watch the afternoon")
+  wait(40s)
+  for _ in 0..4 { choose(tab, :turn(:cat, true)) }
+  tab.scroll_by(css("html"), 0, 2000)
+  expect tab.bounding_box(css(".scene")).y < 0.0 and not tab.overflows_horizontally(css("html"))
+  tab.click("Cast the plan")
+  expect tab.bounding_box(css(".scene")).y >= 0.0
+  tab.click("Skip to the end")
+  expect not tab.overflows_horizontally(css("html"))
+}

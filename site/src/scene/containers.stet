@@ -12,7 +12,7 @@ pub view Back(container: Thing, open: F64) {
       match container {
         :box => {
           <path d="M-54 -8 L-64 -66 H64 L54 -8 Z" fill="#3f8fd0"/>
-          <path d="M-46 -12 L-54 -57 H54 L46 -12 Z" class="fine" fill="#d9efff"/>
+          <path d="M-46 -12 L-54 -57 H54 L46 -12 Z" class="fine" fill="#86bde8"/>
           <path d="M-60 0 L-54 -10 H54 L60 0 Z" fill="#22375c"/>
         }
         :basket => {

@@ -60,6 +60,18 @@ pub view Sparks(thing: Thing, frame: Frame) {
   }
 }
 
+// Stars that wink all over the room for a few seconds, when it's been put right.
+pub view Twinkles() {
+  // Steps that share no factor with the room's size scatter them evenly.
+  for i in 0..28 {
+    <g transform="translate({40 + i * 337 % 890} {40 + i * 191 % 470})" pointer-events="none">
+      <g class="twinkle" style.animation-delay="{i * 47}ms">
+        <Spark at={Point { x: 0, y: 0 }} size={1.0}/>
+      </g>
+    </g>
+  }
+}
+
 view Spark(at: Point, size: F64) {
   <path
     class="spark"

@@ -6,7 +6,7 @@ import ./backdrop { Backdrop, Paints }
 import ./blend { ramp }
 import ./containers { Back }
 import ./frame { Frame }
-import ./magic { Blockage, Halo, Sparks }
+import ./magic { Blockage, Halo, Sparks, Twinkles }
 import ./picture { Drawing }
 import ./pose { Pose, pose }
 
@@ -30,6 +30,7 @@ pub view Scene(frame: Frame, things: [Thing], mood: Mood, on.pick: Thing) {
         }
       </g>
     }
+    if mood == :delighted { <Twinkles/> }
   </svg>
 }
 

@@ -45,7 +45,11 @@ fn open(day: Day, seed: u32) {
   @round = Round(day, seed)
   @selected = :shoe
   settle()
+  Window.scroll("html", 0, 0)
 }
+
+// On a phone, the buttons that start things are a long way below the room.
+fn bring_room_into_view() { Window.scroll_into_view("room") }
 
 // Stops whatever is being acted out, and shows the room that suits the phase.
 fn settle() {
@@ -115,6 +119,7 @@ action perform_afternoon() {
   restart if running
 
   current = @round else return
+  bring_room_into_view()
   await acting.perform_afternoon(current.afternoon)
   move_on(:watching)
 }
@@ -123,6 +128,7 @@ action perform_plan() {
   restart if running
 
   current = @round else return
+  bring_room_into_view()
   await acting.perform_attempt(current.afternoon, current.attempt())
   move_on(:casting)
 }
@@ -134,6 +140,7 @@ pub action replay(at: Int) {
   current = @round else return
   demonstrate.stop()
   acting.drop_cue()
+  bring_room_into_view()
   await acting.perform_step(current.afternoon, current.attempt(), at)
   await sleep(lingering)
   settle()
@@ -145,6 +152,7 @@ pub action demonstrate() {
 
   current = @round else return
   replay.stop()
+  bring_room_into_view()
   solution = current.review().steps.map(step => step.spell)
   await acting.perform_attempt(current.afternoon, current.afternoon.attempt(solution))
   await sleep(lingering)

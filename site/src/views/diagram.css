@@ -46,9 +46,18 @@ li { margin: 0 }
 
 h3 { margin: 0.7rem 0.3rem 0.1rem; padding-top: 0.6rem; border-top: 1px solid var(--rule); font: bold 1.1rem var(--font-heading) }
 
-.key { display: flex; flex-wrap: wrap; justify-content: space-between; gap: 0.2rem 0.5rem; font-size: 0.8rem }
+.key {
+  display: flex;
+  flex-wrap: wrap;
+  justify-content: space-between;
+  gap: 0.2rem 0.3rem;
+  padding-block: 0.4rem;
+  border-block: 1px solid var(--rule);
+  font-size: 0.76rem;
+}
+
 .key li { display: flex; align-items: center; gap: 0.2rem }
-.key svg { width: 1.2rem; height: 1.2rem }
+.key svg { width: 1.05rem; height: 1.05rem }
 
 @media (width < 60rem) {
   .diagram { flex: none; overflow: visible; --gap: clamp(1.25rem, 9rem / var(--threads), 2.2rem) }

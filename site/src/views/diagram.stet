@@ -34,6 +34,7 @@ pub view Diagram(review: Review) {
     <h2>"What it took"</h2>
     <p>"Steps on the same thread must go from top to bottom. The rest can go in any order."</p>
   </hgroup>
+  <Key review={review}/>
   <div class="diagram" style.--threads={threads.size} style.--steps={review.steps.size}>
     <div class="spools" aria-hidden="true">
       for thing in threads key thing {
@@ -50,6 +51,9 @@ pub view Diagram(review: Review) {
     </ol>
     if not review.extras.is_empty() { <Extras casts={review.extras}/> }
   </div>
+}
+
+view Key(review: Review) {
   <ul class="key">
     for mark in Mark.all key mark {
       <li class={mark.name}>
@@ -87,17 +91,11 @@ view Note(spell: Spell, cast: Cast?, remark: Str) {
     <button
       class="ghost icon small replay"
       aria-label="Replay step {tried.at + 1}"
-      on.click={replay(tried.at)}
+      on.click={game.replay(tried.at)}
     >
       <Icon name={icons.play}/>
     </button>
   }
-}
-
-// On a phone, the room is above the diagram and out of sight.
-fn replay(at: Int) {
-  Window.scroll("html", 0, 0)
-  game.replay(at)
 }
 
 // One row's slice of the threads. It's as tall as the row's words, so heights are percentages.
@@ -151,7 +149,7 @@ view Knot(mark: Mark) {
 }
 
 view Extras(casts: [Cast]) {
-  <h3>"Not called for"</h3>
+  <h3>"Your other steps"</h3>
   <ul class="extras">
     for cast in casts key cast.at {
       <li class.blocked={cast.fate != :detour}>

@@ -16,13 +16,13 @@ pub view Help(on.close) {
     <h3>"The rules of the room"</h3>
     <ul>
       <Rule thing={:shoe} is_on={true}>
-        "A thing has to come out of its container before anything else can be done to it."
+        "Nothing can be changed until it's out of its container."
       </Rule>
       <Rule thing={:box} is_on={true}>
-        "A container holds one thing, and has to be open for it to go in or out."
+        "A container holds one thing, and has to be open to load or unload."
       </Rule>
       <Rule thing={:basket} is_on={false}>
-        "The box fits in the basket, and both fit in the trunk, but only when they're shut."
+        "A shut box fits in the basket or the trunk, and a shut basket fits in the trunk."
       </Rule>
       <Rule thing={:cat} is_on={true}>
         "A full cup, a lit candle, an open umbrella and a wakeful cat can't be put away."

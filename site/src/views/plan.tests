@@ -74,6 +74,7 @@ test "a plan with a blocked step still wins if the room is restored" {
   cast(tab)
   expect verdict(tab) == "It never happened."
   expect tab.attribute(css(".verdict .stars"), "aria-label") == "2 of 3 stars"
+  expect tab.is_visible("First try, with 1 spell wasted.")
 }
 
 test "mending starts again from dusk, with the plan as it was" {

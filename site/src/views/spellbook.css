@@ -1,4 +1,4 @@
-.spellbook { display: grid; gap: 0.6rem }
+.spellbook { display: grid; gap: 0.6rem; container-type: inline-size }
 
 .spellbook :global([role="tablist"]) {
   display: flex;
@@ -12,7 +12,7 @@
 
 .spellbook :global([role="tab"]) {
   display: grid;
-  flex: 1 1 4rem;
+  flex: 1 1 3.3rem;
   justify-items: center;
   justify-content: center;
   gap: 0;
@@ -83,7 +83,13 @@
 
 .arrow.out { background: var(--gold); color: var(--ink) }
 
-@media (width < 40rem) {
-  .spellbook :global([role="tab"]) { --picture-size: 2.1rem }
+@container (width < 44rem) {
+  .spellbook :global([role="tab"]) { font-size: 0.74rem; --picture-size: 2.1rem }
+  .spellbook .spells button { gap: 0.35rem; min-height: 2.8rem; padding-inline: 0.3rem; font-size: 0.8rem; --picture-size: 1.9rem }
+}
+
+@container (width < 34rem) {
+  .spellbook :global([role="tab"]) { flex-basis: 17% }
   .spells { grid-auto-flow: row; grid-template: none / 1fr 1fr }
+  .spellbook .spells button { font-size: 0.86rem; --picture-size: 2.3rem }
 }

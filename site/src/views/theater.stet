@@ -6,7 +6,11 @@ import ../state/game
 import ../state/stage
 
 pub view Theater() {
-  <div class="theater">
+  <div
+    id="room"
+    class="theater"
+    class.can-pick={game.round is none or game.round?.phase == :planning}
+  >
     <Scene frame={stage.frame} things={game.things} mood={mood()} on.pick={game.select(value)}/>
     <p class="caption" role="status">
       if stage.frame.spell is some(spell) {

@@ -29,6 +29,10 @@
 .wrong span { display: grid }
 .wrong small { color: #e6dcf2; font-size: inherit }
 
+@media (width < 40rem) {
+  .wrong, .wrong li { width: 100% }
+}
+
 @media (prefers-reduced-motion: no-preference) {
   .verdict .earned { animation: land 0.45s backwards cubic-bezier(0.3, 1.8, 0.6, 1) }
   .verdict .earned:nth-child(2) { animation-delay: 0.2s }

@@ -13,10 +13,13 @@ pub view Verdict(round: Round) {
   </section>
 }
 
-table praise(stars: Int) -> Str {
-  3    => "First try, and not a spell wasted."
-  2    => "First try. With no spell to spare, it would have been three stars."
-  else => "You mended it, with the diagram's help."
+fn praise(round: Round) -> Text {
+  wasted = round.lines.size - round.day.spell_count
+  match round.stars() {
+    3 => "First try, and not a spell wasted."
+    2 => "First try, with {wasted.with_noun("spell", "spells")} wasted."
+    else => "You mended it, with the diagram's help."
+  }
 }
 
 view Won(round: Round) {
@@ -24,7 +27,7 @@ view Won(round: Round) {
     <h2 tabindex="-1" autofocus>"It never happened."</h2>
     <StarRow stars={round.stars()}/>
   </header>
-  <p>{praise(round.stars())}</p>
+  <p>{praise(round)}</p>
   <div class="row">
     if round.day.next() is some(next) {
       <button class="gold" on.click={game.start(next)}>
