@@ -1,5 +1,11 @@
 import test_tabs { css, open_tab, wait }
-import ./player { caption, choose, open_game, place_of, room_seen }
+import ./player {
+  candle_in, caption, cast, choose, open_game, place_of, plan_for_candle, room_seen, snuff, verdict,
+  watch,
+}
+import ./rules/things { Thing, spells_for }
+import ./rules/week { Day }
+import ./rules/words { describe }
 
 with test_tabs
 
@@ -110,4 +116,39 @@ test "on a phone, nothing is too wide, and the room is in view when a plan is ca
   expect tab.bounding_box(css(".scene")).y >= 0.0
   tab.click("Skip to the end")
   expect not tab.overflows_horizontally(css("html"))
+}
+
+// The player reads each caption, and knows nothing else about the afternoon.
+test "a player with a perfect memory wins the whole week" {
+  set_time_limit(120s)
+  spells = Thing.all.flat_map(thing => spells_for(thing, Thing.all))
+  tab = open_game()
+  tab.set_frame_rate(4)
+  tab.click("Play Monday")
+  var lengths = List<Int>()
+  for day in Day.all {
+    noon = room_seen(tab)
+    seen = watch(tab)
+    lengths.push(seen.size)
+    for line in reverse seen {
+      spell = spells.first_where(it => "{describe(it)}." == line) else panic("no spell is {line}")
+      choose(tab, spell.opposite())
+    }
+
+    cast(tab)
+    expect verdict(tab) == "It never happened." and room_seen(tab) == noon
+    tab.click(if day.next() is some(next) { "On to {next.title}" } else { "The week" })
+  }
+
+  expect lengths == [3, 4, 5, 6, 8, 10, 12]
+  expect tab.is_visible("21 of 21 stars")
+}
+
+test "no amount of fumbling breaks the first screen, a plan or a verdict" {
+  set_time_limit(120s)
+  open_game().run_random_steps(40)
+  plan_for_candle([snuff, candle_in]).run_random_steps(40)
+  tab = plan_for_candle([snuff, candle_in])
+  cast(tab)
+  tab.run_random_steps(40)
 }

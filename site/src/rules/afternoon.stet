@@ -1,5 +1,5 @@
 // What the apprentice did, and whether a plan undoes it.
-import ./room { Room, is_reversible }
+import ./room { Room, is_reversible, only_the_opposite_reverses }
 import ./things { Spell, Thing }
 import ./timeline { Timeline, play }
 
@@ -72,6 +72,15 @@ proof fn follows_its_spells(timeline: Timeline, count: Int) {
   claim timeline.rooms[count] == outcome(timeline.start(), timeline.spells[..count])
 
   if count > 0 { follows_its_spells(timeline, count - 1) }
+}
+
+// However it's spelled, no spell puts the room back to how it was before the last one.
+pub proof fn never_goes_straight_back(afternoon: Afternoon, at: Int) {
+  require 2 <= at <= afternoon.spells().size
+  claim afternoon.timeline.rooms[at] != afternoon.timeline.rooms[at - 2]
+
+  spec rooms = afternoon.timeline.rooms
+  only_the_opposite_reverses(rooms[at - 2], afternoon.spells()[at - 2], afternoon.spells()[at - 1])
 }
 
 // Every afternoon can be won with no spell blocked, and none is won by doing nothing.

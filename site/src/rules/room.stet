@@ -159,6 +159,11 @@ pub proof fn is_reversible(room: Room, spell: Spell) {
   claim room.after(spell).after(spell.opposite()) == room
 }
 
+pub proof fn only_the_opposite_reverses(room: Room, first: Spell, second: Spell) {
+  require room.allows(first) and second != first.opposite()
+  claim room.after(first).after(second) != room
+}
+
 // Spells that touch different things can go in either order.
 pub proof fn independent_spells_commute(room: Room, a: Spell, b: Spell) {
   require not a.depends_on(b)

@@ -75,6 +75,8 @@ pub fn Round.is_won(self) -> Bool { @afternoon.is_undone_by(@plan()) }
 
 // The things that the plan doesn't leave as they were at noon.
 pub fn Round.out_of_place(self) -> List<Thing> {
+  claim result.is_empty() == @afternoon.is_undone_by(@plan())
+
   end = @attempt().end()
   Thing.all.filter(thing => end.state(thing) != @afternoon.noon().state(thing))
 }

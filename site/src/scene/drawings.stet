@@ -10,7 +10,7 @@ pub view Shoe(on: F64) {
   <Lace d="M-10 -62 C{mix(-44, -16, on)} {mix(-70, -58, on)} {mix(-18, -22, on)} {mix(6, -54, on)} {mix(-70, -26, on)} {mix(2, -46, on)}"/>
   <Lace d="M-10 -62 C{mix(40, -2, on)} {mix(-74, -62, on)} {mix(-6, 8, on)} {mix(14, -60, on)} {mix(62, 14, on)} {mix(7, -52, on)}"/>
   if on > 0.3 {
-    <g transform="translate(-10 -63) scale({ramp(on, 0.3, 1.0)})">
+    <g class="bow" transform="translate(-10 -63) scale({ramp(on, 0.3, 1.0)})">
       <Lace d="M0 0 C-42 -2 -22 -36 0 0 C20 -38 44 -6 0 0"/>
       <circle r="4.5" class="fine" fill="#fff8e6"/>
     </g>
@@ -32,7 +32,7 @@ pub view Wool(on: F64) {
     <path d={loose_yarn} pathLength="1" stroke="#e873b0" stroke-width="4.5"/>
   </g>
   <g transform="translate({mix(40, 0, on)} {-radius}) rotate({on * -360.0})">
-    <circle r={radius} fill="#e873b0"/>
+    <circle class="ball" r={radius} fill="#e873b0"/>
     <path
       d="M-30 -14 Q0 -24 22 -24 M-33 -2 Q0 -14 30 -14 M-31 10 Q0 -3 33 -3 M-14 6 Q-12 20 -4 32 M-1 2 Q1 18 11 30 M12 0 Q14 14 22 23"
       transform="scale({radius / 35.0})"
@@ -50,7 +50,7 @@ pub view Cup(on: F64) {
   <path d="M30 -50 C60 -56 56 -16 25 -22" fill="none" stroke="#dff3f4" stroke-width="4.5"/>
   <path d="M-34 -62 L-23 -9 H23 L34 -62 Z" fill="#e9f8f8"/>
   if on > 0.0 {
-    <path d="M{-half} {level} L-22 -10 H22 L{half} {level} Z" class="flat" fill="#c4691f"/>
+    <path d="M{-half} {level} L-22 -10 H22 L{half} {level} Z" class="flat tea" fill="#c4691f"/>
   }
   <path d="M-34 -62 L-23 -9 H23 L34 -62 Z" fill="none"/>
   <path d="M-22 -52 L-17 -24" stroke="white" stroke-width="4" opacity="0.75"/>
@@ -89,6 +89,7 @@ pub view Umbrella(on: F64) {
   <path d="M0 -124 V-12 a10 10 0 0 1 -20 0" fill="none" stroke-width="9"/>
   <path d="M0 -124 V-12 a10 10 0 0 1 -20 0" fill="none" stroke="#c98a4b" stroke-width="3.5"/>
   <path
+    class="canopy"
     d="M0 -116 Q{-half * 0.9} {shoulder} {-half} {hem} q{rib} {-dip} {rib * 2.0} 0 q{rib} {-dip} {rib * 2.0} 0 q{rib} {-dip} {rib * 2.0} 0 Q{half * 0.9} {shoulder} 0 -116 Z"
     fill="#f4c53d"
   />
@@ -128,7 +129,7 @@ view CatFace(is_awake: Bool) {
   />
   if is_awake {
     for x in [-10, 10] {
-      <circle cx={x} cy="-3" r="6" class="fine" fill="#dff29a"/>
+      <circle cx={x} cy="-3" r="6" class="fine eye" fill="#dff29a"/>
       <path d="M{x} -5 v4"/>
     }
   } else {
