@@ -61,6 +61,18 @@ test "the ring goes round what can be seen, and a bubble shows what that hides" 
   expect tab.count(css(".blockage")) == 0
 }
 
+test "the ring goes round a shut lid, or round whatever has taken the space" {
+  tab = open_game()
+  choose(tab, :put_in(:shoe, :basket))
+  wait(2s)
+  expect tab.attribute(css(".blockage"), "data-culprit") == "basket"
+
+  choose(tab, :put_in(:shoe, :box))
+  choose(tab, :put_in(:wool, :box))
+  wait(2s)
+  expect tab.attribute(css(".blockage"), "data-culprit") == "shoe"
+}
+
 test "with reduced motion, a thing is never drawn in midair" {
   tab = open_game()
   tab.set_reduced_motion(true)

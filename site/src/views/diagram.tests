@@ -41,6 +41,13 @@ test "each step says whether it was undone, blocked, out of turn or missing" {
   expect tab.texts(css(".key li")) == ["2 undone", "1 blocked", "1 out of turn", "1 missing"]
 }
 
+test "each knot has the same sign as its entry in the key" {
+  tab = muddled()
+  knots = List.filled_by(5, row => tab.attribute(in_row(row + 1, ".knot .glyph"), "d"))
+  key = List.filled_by(4, at => tab.attribute(css(".key li:nth-child({at + 1}) .glyph"), "d"))
+  expect knots == [key[0], key[0], key[1], key[2], key[3]] and Set.of(key).size == 4
+}
+
 test "spells that the afternoon didn't call for are listed apart" {
   expect muddled().texts(css(".extras li")) == [
     "Empty the cup Your step 5 made a new mess.",
@@ -112,7 +119,9 @@ test "mending in the middle of a replay stops it" {
     tab.click(button)
     wait(1s)
     tab.click("Mend the plan")
-    wait(20s)
-    expect hour_hand(tab) == "rotate(180.0)" and room_seen(tab).contains("The candle is lit.")
+    for _ in 0..20 {
+      wait(1s)
+      expect hour_hand(tab) == "rotate(180.0)" and room_seen(tab).contains("The candle is lit.")
+    }
   }
 }

@@ -3,6 +3,8 @@ import ../player {
   candle_in, caption, cast, choose, hour_hand, plan_for_candle, room_seen, snuff, unwind, verdict,
 }
 import ../rules/samples { open_box, shut_box }
+import ../rules/things { Spell }
+import ../rules/words { describe }
 
 with test_tabs
 
@@ -66,6 +68,7 @@ test "a blocked step is shown in the room, and the rest of the plan goes on" {
   wait(10s)
   expect verdict(tab) == "Not quite: 1 thing isn't as it was."
   expect tab.texts(css(".wrong b")) == ["The candle is unlit."]
+  expect tab.count(css(".wrong .picture")) == 1 and tab.count(css(".wrong .flame")) == 0
   expect tab.texts(css(".wrong small")) == ["At noon it was unlit and in the box."]
 }
 
@@ -89,4 +92,13 @@ test "mending starts again from dusk, with the plan as it was" {
   choose(tab, unwind)
   cast(tab)
   expect tab.attribute(css(".verdict .stars"), "aria-label") == "1 of 3 stars"
+}
+
+test "the clock goes back while a step is undone, and past six with a stray one" {
+  for (spell, angle) in [(snuff, "rotate(144.0)"), (Spell.turn(:cup, false), "rotate(210.0)")] {
+    tab = plan_for_candle([spell, unwind])
+    tab.click("Cast the plan")
+    wait(1.5s)
+    expect caption(tab) == "{describe(spell)}." and hour_hand(tab) == angle
+  }
 }

@@ -72,6 +72,14 @@ test "leaving an afternoon stops it, and the next one starts afresh" {
   expect watch(tab).size == 4
 }
 
+test "the spellbook doesn't stay open at a thing that the day hasn't got" {
+  tab = open_game()
+  tab.click(css("[data-thing=cat]"))
+  tab.click("Play Monday")
+  _ = watch(tab)
+  expect tab.texts(css(".spells button")).first() == "Tie the shoe"
+}
+
 test "a link that names no afternoon opens the first screen" {
   for address in [
     "/?day=funday&seed=1", "/?day=monday", "/?day=monday&seed=-4", "/?day=monday&seed=99999999999",
