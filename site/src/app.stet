@@ -7,9 +7,9 @@ import ./views/diagram { Diagram }
 import ./views/help { Help }
 import ./views/home { Home }
 import ./views/plan { CastingControls, Plan, PlanInProgress }
-import ./views/verdict { Verdict }
 import ./views/spellbook { Spellbook }
 import ./views/theater { Theater }
+import ./views/verdict { Verdict }
 import ./views/watching { ReadyControls, VanishingInk, WatchingControls }
 
 const config = site.Config { base: "./" }
