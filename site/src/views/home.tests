@@ -1,8 +1,18 @@
-import test_tabs { css, wait }
-import ../player { candle_in, cast, open_game, plan_for_candle, snuff, unwind }
+import test_tabs { css, role, wait }
+import ../player { candle_in, cast, open_game, plan_for_candle, snuff, unwind, watch }
 import ../rules/samples { open_box, shut_box }
 
 with test_tabs
+
+test "the week's list gives each day its spells and its news, and Thursday brings the cat" {
+  tab = open_game()
+  expect tab.texts(css(".week .count")) == ["3", "4", "5", "6", "8", "10", "12"]
+  expect tab.texts(css(".week li:nth-child(4) b")) == ["Thursday"]
+  expect tab.texts(css(".week li:nth-child(4) small")) == ["The cat, who only moves when asleep."]
+  tab.click("Thursday, 6 spells, 0 of 3 stars")
+  _ = watch(tab)
+  expect tab.texts(role(:tab)) == ["shoe", "wool", "cup", "candle", "cat", "box", "basket"]
+}
 
 test "a win's stars are kept, and a worse win doesn't lower them" {
   tab = plan_for_candle([unwind, open_box, snuff, candle_in, shut_box])
