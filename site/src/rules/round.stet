@@ -6,6 +6,8 @@ import ./things { Spell, Thing }
 import ./timeline { Timeline }
 import ./week { Day }
 
+part proofs/round
+
 pub type Phase = ready | watching | planning | casting | reviewing
 
 table following(phase: Phase) -> Phase {
@@ -31,8 +33,16 @@ pub type Round {
   next_id: Int = 0,
 }
   claim @afternoon.timeline.spells.size == @day.spell_count
+  // No try is counted before the afternoon has been watched, and none is judged without counting.
+  claim match @phase {
+    :ready | :watching => @tries == 0 and @lines.is_empty()
+    :planning => @tries >= 0
+    :casting | :reviewing => @tries >= 1
+  }
 
 pub fn Round.new(day: Day, seed: u32) -> Round {
+  claim result.day == day and result.seed == seed and result.phase == :ready
+
   Round { day, seed, afternoon: generate(day, seed) }
 }
 
@@ -46,7 +56,15 @@ pub fn Round.move_on(edit self, from: Phase) -> Bool {
     @phase != :ready and (@phase == :watching) == (from == :ready)
   }
 
-  claim @afternoon == old @afternoon and @lines == old @lines
+  // A try is counted each time that a plan is cast, and at no other time.
+  claim @tries == old @tries + if result and from == :planning { 1 } else { 0 }
+
+  // The only way to a verdict is to cast a plan, and the only way on from one is to mend the plan.
+  claim if result {
+    (@phase == :casting) == (from == :planning) and (@phase == :reviewing) == (from == :casting)
+  }
+
+  claim identical(self, Round { ..old self, phase: @phase, tries: @tries })
 
   if @phase != from { return false }
   @phase = following(from)
@@ -54,9 +72,16 @@ pub fn Round.move_on(edit self, from: Phase) -> Bool {
   true
 }
 
-pub fn Round.plan(self) -> List<Spell> { @lines.map(line => line.spell) }
+pub fn Round.plan(self) -> List<Spell> {
+  claim result.size == @lines.size and every at, line in @lines { result[at] == line.spell }
+
+  @lines.map(line => line.spell)
+}
 
 pub fn Round.write(edit self, spell: Spell) {
+  claim @plan() == if @phase == :planning { old @plan() + [spell] } else { old @plan() }
+  claim identical(self, Round { ..old self, lines: @lines, next_id: @next_id })
+
   if @phase != :planning { return }
   @lines.push(Line { id: @next_id, spell })
   @next_id += 1
@@ -64,18 +89,32 @@ pub fn Round.write(edit self, spell: Spell) {
 
 // Takes the plan's lines in a new order, or with some struck out.
 pub fn Round.revise(edit self, lines: [Line]) {
+  claim @lines == if @phase == :planning { lines } else { old @lines }
+  claim identical(self, Round { ..old self, lines: @lines })
+
   if @phase == :planning { @lines = lines }
 }
 
-pub fn Round.attempt(self) -> Timeline { @afternoon.attempt(@plan()) }
+pub fn Round.attempt(self) -> Timeline {
+  claim result.start() == @afternoon.dusk() and result.spells == @plan()
+
+  @afternoon.attempt(@plan())
+}
 
 pub fn Round.review(self) -> Review { review(@afternoon, @attempt()) }
 
-pub fn Round.is_won(self) -> Bool { @afternoon.is_undone_by(@plan()) }
+pub fn Round.is_won(self) -> Bool {
+  claim result == (@attempt().end() == @afternoon.noon())
+
+  @afternoon.is_undone_by(@plan())
+}
 
 // The things that the plan doesn't leave as they were at noon.
 pub fn Round.out_of_place(self) -> List<Thing> {
   claim result.is_empty() == @afternoon.is_undone_by(@plan())
+  claim every thing: Thing {
+    result.has(thing) == (@attempt().end().state(thing) != @afternoon.noon().state(thing))
+  }
 
   end = @attempt().end()
   Thing.all.filter(thing => end.state(thing) != @afternoon.noon().state(thing))
@@ -84,6 +123,10 @@ pub fn Round.out_of_place(self) -> List<Thing> {
 // Any win earns a star. A first try earns two, or three if it wastes no spell.
 pub fn Round.stars(self) -> Stars {
   claim (result > 0) == @afternoon.is_undone_by(@plan())
+  claim if @phase == :reviewing {
+    (result >= 2) == (result > 0 and @tries == 1)
+      and (result == 3) == (result >= 2 and @plan().size <= @afternoon.spells().size)
+  }
 
   if not @is_won() { return 0 }
   if @tries > 1 { return 1 }

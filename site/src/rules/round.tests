@@ -32,6 +32,24 @@ test "a plan that's mended after the diagram earns one" {
   expect round.stars() == 1
 }
 
+test "no later try earns more than one, however many have failed" {
+  var round = planning()
+  plan = round.afternoon.undoing()
+  for failures in 1..=5 {
+    cast(edit round, plan[1..])
+    expect round.tries == failures and round.move_on(:reviewing)
+    var mended = copy round
+    cast(edit mended, plan)
+    expect mended.stars() == 1
+  }
+}
+
+test "a button that's pressed twice counts one try" {
+  var round = planning()
+  expect round.move_on(:planning) and not round.move_on(:planning)
+  expect round.phase == :casting and round.tries == 1
+}
+
 test "the plan can only be changed while it's being made" {
   var round = Round(:monday, 1)
   round.write(:turn(:cup, true))
