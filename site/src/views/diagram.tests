@@ -2,7 +2,7 @@ import test_tabs { BrowserTab, css, wait }
 import ../player {
   candle_in, caption, cast, hour_hand, plan_for_candle, room_seen, snuff, unwind, verdict,
 }
-import ../rules/samples { open_box, shut_box }
+import ../rules/samples { drain, fill, open_box, shut_box }
 
 with test_tabs
 
@@ -53,6 +53,31 @@ test "spells that the afternoon didn't call for are listed apart" {
     "Empty the cup Your step 5 made a new mess.",
     "Empty the cup Your step 6 was blocked. The cup is already empty.",
   ]
+}
+
+// The cup is emptied and filled again, with a blocked step and a lasting mess in between.
+test "two steps that cancel out are told apart from a mess, each under its own number" {
+  tab = plan_for_candle([snuff, drain, snuff, :turn(:basket, false), fill, unwind])
+  cast(tab)
+  expect tab.texts(css(".extras li")) == [
+    "Empty the cup Your step 2 and another canceled out.",
+    "Snuff the candle Your step 3 was blocked. The candle is already unlit.",
+    "Shut the basket Your step 4 made a new mess.",
+    "Fill the cup Your step 5 and another canceled out.",
+  ]
+  expect tab.texts(css(".extras .blocked b")) == ["Snuff the candle", "Shut the basket"]
+  expect List.filled_by(
+    4,
+    at => tab.attribute(css(".extras li:nth-child({at + 1}) .replay"), "aria-label") else "",
+  ) == ["Replay step 2", "Replay step 3", "Replay step 4", "Replay step 5"]
+  expect tab.texts(css(".key li")) == ["2 undone", "0 blocked", "0 out of turn", "3 missing"]
+}
+
+test "a step that came too soon is out of turn, even if it was taken back" {
+  tab = plan_for_candle([open_box, shut_box, open_box])
+  cast(tab)
+  expect tab.texts(css(".steps .mistimed .note")) == ["Shut the box Your step 2 came out of turn."]
+  expect tab.texts(css(".extras li")) == ["Open the box Your step 3 and another canceled out."]
 }
 
 test "a thread is drawn thick from its first step to its last" {
