@@ -1,4 +1,5 @@
 // What the apprentice did, and whether a plan undoes it.
+import ./proofs/routes { destination, is_direct, takes_back }
 import ./room { Room, is_reversible, only_the_opposite_reverses }
 import ./things { Spell, Thing }
 import ./timeline { Timeline, play }
@@ -10,6 +11,8 @@ pub type Afternoon { pub readonly timeline: Timeline }
   claim every i in 1..@timeline.spells.size {
     @timeline.spells[i] != @timeline.spells[i - 1].opposite()
   }
+  // Nor does any take back an earlier one, with only other things touched in between.
+  claim is_direct(@timeline.spells)
   // The room never comes back to how it was at noon, so there's always something to undo.
   claim every i in 1..@timeline.rooms.size { @timeline.rooms[i] != @timeline.rooms[0] }
 
@@ -37,6 +40,11 @@ pub fn Afternoon.add(edit self, spell: Spell) {
 // The position of the earlier spell that this one takes back. That's its opposite, provided that no
 // spell since has touched the same things.
 pub fn cancelled_by(spell: Spell, earlier: [Spell]) -> Int? {
+  claim if result is some(at) { takes_back(spell, earlier, at) }
+  claim if result is none {
+    every at in 0..earlier.size { not takes_back(spell, earlier, at) }
+  }
+
   at = try earlier.find_last_where(other => other.depends_on(spell))
   if earlier[at].opposite() == spell { at } else { none }
 }

@@ -37,3 +37,10 @@ test "shutting a box doesn't take back opening it, once something has gone in" {
   expect not afternoon_of([tie, open_box]).accepts(shut_box)
   expect afternoon_of([open_box, shoe_in]).accepts(shut_box)
 }
+
+test "a spell takes back its opposite only if nothing since has touched the same things" {
+  expect cancelled_by(untie, [open_box, tie, fill]) == 1
+  expect cancelled_by(untie, [tie, open_box, shoe_in]) is none
+  expect cancelled_by(shoe_in, [shoe_out, shut_box]) is none
+  expect cancelled_by(untie, []) is none
+}

@@ -1,0 +1,183 @@
+// Facts about strings of spells, for the proofs of the afternoon and the diagram. None of it runs.
+import ../room { Room }
+import ../things { Spell, Thing }
+
+// Where these spells lead from `start`, or none if one of them is blocked.
+pub spec fn destination(start: Room, spells: [Spell]) -> Room? {
+  last = spells.last() else return start
+  room = try destination(start, spells[..spells.size - 1])
+  if room.allows(last) { room.after(last) } else { none }
+}
+
+// Whether `spell` is the opposite of the one at `at`, and none since has touched the same things.
+pub spec fn takes_back(spell: Spell, earlier: [Spell], at: Int) -> Bool {
+  0 <= at < earlier.size
+    and earlier[at].opposite() == spell
+    and every since in at + 1..earlier.size { not earlier[since].depends_on(spell) }
+}
+
+// A route is direct if none of its spells takes back an earlier one.
+pub spec fn is_direct(spells: [Spell]) -> Bool {
+  last = spells.last() else return true
+  earlier = spells[..spells.size - 1]
+  is_direct(earlier) and every at in 0..earlier.size { not takes_back(last, earlier, at) }
+}
+
+// A direct route never leads back to where it began. So the only way to restore a room is to take
+// back each spell.
+pub proof fn never_comes_full_circle(start: Room, spells: [Spell]) {
+  require spells.size > 0 and is_direct(spells)
+  claim destination(start, spells) != start
+
+  if destination(start, spells) is some(end) {
+    leaves_traces(start, spells, end)
+    prove latest(spells, spells[spells.size - 1].subject()) is not none
+
+    // The smallest thing that was touched isn't as it was.
+    prove every thing: Thing {
+      if is_smallest_touched(spells, thing) and latest(spells, thing) is not none {
+        end.state(thing) != start.state(thing)
+      }
+    }
+
+    has_smallest(spells, spells[spells.size - 1].subject())
+  }
+}
+
+proof fn has_smallest(spells: [Spell], thing: Thing) {
+  require latest(spells, thing) is not none
+  claim any smallest: Thing {
+    is_smallest_touched(spells, smallest) and latest(spells, smallest) is not none
+  }
+}
+
+// The last spell that touched this thing.
+spec fn latest(spells: [Spell], thing: Thing) -> Spell? {
+  opaque
+  last = spells.last() else return none
+  if last.touches(thing) { last } else { latest(spells[..spells.size - 1], thing) }
+}
+
+spec fn is_smallest_touched(spells: [Spell], thing: Thing) -> Bool {
+  every other: Thing {
+    if other.fits_in(thing) { latest(spells, other) is none }
+  }
+}
+
+// Once a container has been loaded, shut or put away, a direct route never reaches into it again.
+spec fn is_done_with(spells: [Spell], container: Thing) -> Bool {
+  latest(spells, container) is some(:turn(_, false) | :put_in(_, _))
+}
+
+// A thing is as its last spell left it.
+spec fn is_as_left(spells: [Spell], end: Room, thing: Thing) -> Bool {
+  spell = latest(spells, thing) else return true
+  spell.touches(thing) and match spell {
+    :turn(_, is_on) => end.holder(thing) is none and end.is_on(thing) == is_on
+    :put_in(subject, container) => end.holder(subject) == container
+      and latest(spells, subject) == spell
+      and is_done_with(spells, container)
+      and (thing == subject or (end.holder(thing) is none and end.is_on(thing)))
+    :take_out(subject, container) => end.holder(thing) is none
+      and subject.fits_in(container)
+      and (thing == subject or end.is_on(thing))
+      and (thing == subject or every other: Thing { end.holder(other) != container })
+      and (latest(spells, container) == spell or is_done_with(spells, container))
+  }
+}
+
+// How a thing that has never been loaded or unloaded differs from how it began.
+spec fn has_strayed(start: Room, spells: [Spell], end: Room, thing: Thing) -> Bool {
+  spell = latest(spells, thing) else return end.state(thing) == start.state(thing)
+  match spell {
+    :turn(_, _) => end.is_on(thing) != start.is_on(thing)
+    :put_in(_, _) => end.state(thing) != start.state(thing)
+    :take_out(_, container) =>
+      start.holder(thing) == container and end.is_on(thing) == start.is_on(thing)
+  }
+}
+
+proof fn leaves_traces(start: Room, spells: [Spell], end: Room) {
+  require is_direct(spells) and destination(start, spells) == end
+  claim every thing: Thing { is_as_left(spells, end, thing) }
+  claim every thing: Thing {
+    if is_smallest_touched(spells, thing) { has_strayed(start, spells, end, thing) }
+  }
+
+  if spells.last() is some(spell) {
+    spec earlier = spells[..spells.size - 1]
+    if destination(start, earlier) is some(room) {
+      leaves_traces(start, earlier, room)
+      finds_what_is_taken_back(earlier, spell)
+      prove every thing: Thing { is_as_left(spells, end, thing) } by {
+        stays_as_left(earlier, room, spell, spells, end, thing)
+      }
+
+      prove every thing: Thing {
+        if is_smallest_touched(spells, thing) { has_strayed(start, spells, end, thing) }
+      } by {
+        stays_strayed(start, earlier, room, spell, spells, end, thing)
+      }
+    }
+  }
+}
+
+spec fn undoes_latest(earlier: [Spell], spell: Spell) -> Bool {
+  latest(earlier, spell.subject()) == spell.opposite()
+    and if spell.container() is some(container) { latest(earlier, container) == spell.opposite() }
+}
+
+proof fn finds_what_is_taken_back(earlier: [Spell], spell: Spell) {
+  claim if undoes_latest(earlier, spell) {
+    any at in 0..earlier.size { takes_back(spell, earlier, at) }
+  }
+
+  if earlier.last() is some(last) {
+    if last.depends_on(spell) {
+      prove if undoes_latest(earlier, spell) { takes_back(spell, earlier, earlier.size - 1) }
+    } else {
+      finds_what_is_taken_back(earlier[..earlier.size - 1], spell)
+      prove every at in 0..earlier.size - 1 {
+        if takes_back(spell, earlier[..earlier.size - 1], at) { takes_back(spell, earlier, at) }
+      }
+    }
+  }
+}
+
+spec fn is_next(earlier: [Spell], room: Room, spell: Spell, spells: [Spell], end: Room) -> Bool {
+  room.allows(spell)
+    and end == room.after(spell)
+    and not undoes_latest(earlier, spell)
+    and every thing: Thing {
+      latest(spells, thing) == if spell.touches(thing) { spell } else { latest(earlier, thing) }
+    }
+}
+
+proof fn stays_as_left(
+  earlier: [Spell],
+  room: Room,
+  spell: Spell,
+  spells: [Spell],
+  end: Room,
+  thing: Thing,
+) {
+  require is_next(earlier, room, spell, spells, end)
+  require every other: Thing { is_as_left(earlier, room, other) }
+  claim is_as_left(spells, end, thing)
+}
+
+proof fn stays_strayed(
+  start: Room,
+  earlier: [Spell],
+  room: Room,
+  spell: Spell,
+  spells: [Spell],
+  end: Room,
+  thing: Thing,
+) {
+  require is_next(earlier, room, spell, spells, end)
+  require every other: Thing { is_as_left(earlier, room, other) }
+  require if is_smallest_touched(earlier, thing) { has_strayed(start, earlier, room, thing) }
+  require is_smallest_touched(spells, thing)
+  claim has_strayed(start, spells, end, thing)
+}
