@@ -54,13 +54,39 @@ pub fn Review.binds(self, thing: Thing, at: Int) -> Bool {
 }
 
 pub fn review(afternoon: Afternoon, attempt: Timeline) -> Review {
+  // Each spell of the plan is shown exactly once, under its own number, and with the obstacle that
+  // it really met.
+  claim every at in 0..attempt.spells.size { times_shown(result.steps, result.extras, at) == 1 }
+  claim every cast in result.extras { is_true_to(cast, attempt) and cast.fate != :undid }
+  claim every step in result.steps {
+    if step.cast is some(cast) { is_true_to(cast, attempt) and cast.spell == step.spell }
+  }
+
+  // A step is only called missing if the plan has no try at it to spare.
+  claim every step in result.steps {
+    if step.cast is none {
+      every cast in result.extras { cast.spell != step.spell }
+    }
+  }
+
   var tangle = Tangle { spells: afternoon.spells() }
-  for at, spell in attempt.spells { tangle.apply(spell, attempt.obstacle(at)) }
+  for at, spell in attempt.spells {
+    invariant tangle.casts.size == at
+    invariant every cast in tangle.casts { is_true_to(cast, attempt) }
+
+    tangle.apply(spell, attempt.obstacle(at))
+  }
 
   var steps =
     tangle.casts.filter(cast => cast.fate == :undid).map(cast => Step { spell: cast.spell, cast })
   var extras = tangle.casts.filter(cast => cast.fate != :undid)
+  prove every at in 0..attempt.spells.size { times_shown(steps, extras, at) == 1 } by {
+    shows_once(tangle.casts, at)
+  }
+
   for left in reverse tangle.spells[..tangle.afternoon_left()] {
+    invariant every at in 0..attempt.spells.size { times_shown(steps, extras, at) == 1 }
+
     spell = left.opposite()
     tried = extras.find_where(cast => cast.spell == spell)
     steps.push(Step { spell, cast: if tried is some(at) { extras.remove(at) } else { none } })
@@ -84,25 +110,60 @@ pub fn distances(afternoon: Afternoon, attempt: Timeline) -> List<Int> {
 // The spells that stand between the room and noon: what's left of the afternoon, and then the
 // player's strays. `strays` has the positions of those in `casts`.
 type Tangle { spells: List<Spell>, strays: List<Int> = [], casts: List<Cast> = [] }
+  claim @strays.size <= @spells.size
+  claim every at, cast in @casts { cast.at == at }
+  claim every at in @strays { 0 <= at < @casts.size and @casts[at].fate == :stray }
+  claim every later in 0..@strays.size {
+    every earlier in 0..later { @strays[earlier] < @strays[later] }
+  }
 
 fn Tangle.afternoon_left(self) -> Int { @spells.size - @strays.size }
 
 fn Tangle.apply(edit self, spell: Spell, obstacle: Obstacle?) {
-  fate: Fate = if obstacle is some(found) { :blocked(found) } else { @work(spell) }
-  @casts.push(Cast { at: @casts.size, spell, fate })
-}
+  at = @casts.size
+  if obstacle is some(found) {
+    @casts.push(Cast { at, spell, fate: :blocked(found) })
+    return
+  }
 
-fn Tangle.work(edit self, spell: Spell) -> Fate {
   cancelled = cancelled_by(spell, @spells) else {
     @spells.push(spell)
-    @strays.push(@casts.size)
-    return :stray
+    @strays.push(at)
+    @casts.push(Cast { at, spell, fate: :stray })
+    return
   }
 
   among_strays = cancelled - @afternoon_left()
   _ = @spells.remove(cancelled)
-  if among_strays < 0 { return :undid }
-  stray = @strays.remove(among_strays)
-  @casts[stray].fate = :detour
-  :detour
+  if among_strays < 0 {
+    @casts.push(Cast { at, spell, fate: :undid })
+  } else {
+    stray = @strays.remove(among_strays)
+    @casts[stray].fate = :detour
+    @casts.push(Cast { at, spell, fate: :detour })
+  }
+}
+
+// The rest of this file says what the claims above mean.
+
+spec fn is_true_to(cast: Cast, attempt: Timeline) -> Bool {
+  0 <= cast.at < attempt.spells.size and cast.spell == attempt.spells[cast.at] and match cast.fate {
+    :blocked(obstacle) => attempt.rooms[cast.at].obstacle(cast.spell) == obstacle
+    else => attempt.rooms[cast.at].allows(cast.spell)
+  }
+}
+
+spec fn times_shown(steps: [Step], extras: [Cast], at: Int) -> Int {
+  steps.count(step => step.cast?.at == at) + extras.count(cast => cast.at == at)
+}
+
+proof fn shows_once(casts: [Cast], at: Int) {
+  require every i, cast in casts { cast.at == i }
+  claim times_shown(
+    casts.filter(cast => cast.fate == :undid).map(cast => Step { spell: cast.spell, cast }),
+    casts.filter(cast => cast.fate != :undid),
+    at,
+  ) == if 0 <= at < casts.size { 1 } else { 0 }
+
+  if casts.size > 0 { shows_once(casts[..casts.size - 1], at) }
 }
