@@ -1,5 +1,6 @@
 // What the apprentice did, and whether a plan undoes it.
-import ./proofs/routes { destination, is_direct, takes_back }
+import ./proofs/routes { backward, destination, goes_back, is_direct, takes_back }
+import ./proofs/threads { have_same_threads, only_threads_matter }
 import ./room { Room, is_reversible, only_the_opposite_reverses }
 import ./things { Spell, Thing }
 import ./timeline { Timeline, play }
@@ -51,6 +52,8 @@ pub fn cancelled_by(spell: Spell, earlier: [Spell]) -> Int? {
 
 // One of the ways to win: the opposite of each spell, last first.
 pub fn Afternoon.undoing(self) -> List<Spell> {
+  claim result == backward(@spells())
+
   @spells().reversed().map(spell => spell.opposite())
 }
 
@@ -116,4 +119,26 @@ proof fn retraces(afternoon: Afternoon, attempt: Timeline, count: Int) {
     retraces(afternoon, attempt, count - 1)
     is_reversible(afternoon.timeline.rooms[size - count], afternoon.spells()[size - count])
   }
+}
+
+// Any order of those opposites wins too, with no spell blocked, if it keeps to each thing's thread.
+pub proof fn keeping_to_the_threads_wins(afternoon: Afternoon, plan: [Spell]) {
+  require have_same_threads(plan, backward(afternoon.spells()))
+  claim destination(afternoon.dusk(), plan) == afternoon.noon()
+  claim afternoon.is_undone_by(plan)
+
+  reaches_its_rooms(afternoon.timeline, afternoon.spells().size)
+  goes_back(afternoon.noon(), afternoon.spells(), afternoon.dusk())
+  only_threads_matter(afternoon.dusk(), plan, backward(afternoon.spells()))
+  reaches_its_rooms(afternoon.attempt(plan), plan.size)
+}
+
+pub proof fn reaches_its_rooms(timeline: Timeline, count: Int) {
+  require 0 <= count <= timeline.spells.size
+
+  spec all_worked = every i in 0..count { timeline.rooms[i].allows(timeline.spells[i]) }
+  claim destination(timeline.start(), timeline.spells[..count])
+    == if all_worked { some(timeline.rooms[count]) } else { none }
+
+  if count > 0 { reaches_its_rooms(timeline, count - 1) }
 }

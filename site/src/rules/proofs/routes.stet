@@ -1,5 +1,5 @@
 // Facts about strings of spells, for the proofs of the afternoon and the diagram. None of it runs.
-import ../room { Room }
+import ../room { Room, is_reversible }
 import ../things { Spell, Thing }
 
 // Where these spells lead from `start`, or none if one of them is blocked.
@@ -7,6 +7,34 @@ pub spec fn destination(start: Room, spells: [Spell]) -> Room? {
   last = spells.last() else return start
   room = try destination(start, spells[..spells.size - 1])
   if room.allows(last) { room.after(last) } else { none }
+}
+
+// The opposites of these spells, last first.
+pub spec fn backward(spells: [Spell]) -> [Spell] {
+  claim result.size == spells.size
+  claim every at in 0..spells.size { result[at] == spells[spells.size - 1 - at].opposite() }
+
+  last = spells.last() else return []
+  [last.opposite()] + backward(spells[..spells.size - 1])
+}
+
+pub proof fn goes_back(start: Room, spells: [Spell], end: Room) {
+  require destination(start, spells) == end
+  claim destination(end, backward(spells)) == start
+
+  spec earlier = spells[..max(spells.size - 1, 0)]
+  if spells.last() is some(last) and destination(start, earlier) is some(room) {
+    goes_back(start, earlier, room)
+    is_reversible(room, last)
+    begins_with(end, last.opposite(), backward(earlier))
+  }
+}
+
+proof fn begins_with(start: Room, first: Spell, rest: [Spell]) {
+  require start.allows(first)
+  claim destination(start, [first] + rest) == destination(start.after(first), rest)
+
+  if rest.size > 0 { begins_with(start, first, rest[..rest.size - 1]) }
 }
 
 // Whether `spell` is the opposite of the one at `at`, and none since has touched the same things.
