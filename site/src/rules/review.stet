@@ -1,9 +1,15 @@
 // Compares an attempt with the afternoon, step by step. This explains a verdict, and has no say in
 // it.
-import ./afternoon { Afternoon, cancelled_by }
-import ./room { Obstacle }
+import ./afternoon { Afternoon, cancelled_by, reaches_its_rooms }
+import ./proofs/routes { backward, destination, is_direct, never_comes_full_circle }
+import ./proofs/threads {
+  can_go_first, goes_on, have_same_threads, stays_direct, strikes_out, thread,
+}
+import ./room { Obstacle, Room }
 import ./things { Spell, Thing }
 import ./timeline { Timeline }
+
+part proofs/review
 
 // What came of one spell in the plan. A stray worked but undid nothing of the apprentice's, and a
 // detour is a stray that was taken back, or the spell that took it back.
@@ -40,6 +46,9 @@ pub data Review {
 
 pub fn Review.count(self, mark: Mark) -> Int { @steps.count(step => step.mark() == mark) }
 
+// The steps' spells, from the top.
+pub fn Review.solution(self) -> List<Spell> { @steps.map(step => step.spell) }
+
 // The things that the steps touch, in the order that they come up.
 pub fn Review.threads(self) -> List<Thing> {
   Thing.all
@@ -54,6 +63,17 @@ pub fn Review.binds(self, thing: Thing, at: Int) -> Bool {
 }
 
 pub fn review(afternoon: Afternoon, attempt: Timeline) -> Review {
+  proved require attempt.start() == afternoon.dusk()
+
+  // It finds fault exactly when the plan loses.
+  claim (attempt.end() == afternoon.noon())
+    == ((every step in result.steps { step.mark() == :undone })
+      and every cast in result.extras { cast.fate != :stray })
+
+  // Its steps are the opposites of the apprentice's, with each thread in the order that undoes it.
+  claim result.steps.size == afternoon.spells().size
+  claim have_same_threads(result.solution(), backward(afternoon.spells()))
+
   // Each spell of the plan is shown exactly once, under its own number, and with the obstacle that
   // it really met.
   claim every at in 0..attempt.spells.size { times_shown(result.steps, result.extras, at) == 1 }
@@ -69,9 +89,10 @@ pub fn review(afternoon: Afternoon, attempt: Timeline) -> Review {
     }
   }
 
-  var tangle = Tangle { spells: afternoon.spells() }
+  var tangle = Tangle(afternoon)
   for at, spell in attempt.spells {
-    invariant tangle.casts.size == at
+    invariant tangle.casts.size == at and tangle.room == attempt.rooms[at]
+    invariant identical(tangle.afternoon, afternoon)
     invariant every cast in tangle.casts { is_true_to(cast, attempt) }
 
     tangle.apply(spell, attempt.obstacle(at))
@@ -84,7 +105,19 @@ pub fn review(afternoon: Afternoon, attempt: Timeline) -> Review {
     shows_once(tangle.casts, at)
   }
 
-  for left in reverse tangle.spells[..tangle.afternoon_left()] {
+  proof is_clear_at_noon(tangle)
+  prove tangle.strays.is_empty() == every cast in extras { cast.fate != :stray } by {
+    lists_its_strays(tangle)
+  }
+
+  for done, left in reverse tangle.spells[..tangle.afternoon_left()] {
+    invariant steps.map(step => step.spell)
+      == undone(tangle.casts) + backward(tangle.spells[done..tangle.afternoon_left()])
+    invariant (every step in steps { step.mark() == :undone }) == (done == tangle.afternoon_left())
+    invariant if done == tangle.afternoon_left() {
+      extras == tangle.casts.filter(cast => cast.fate != :undid)
+    }
+
     invariant every at in 0..attempt.spells.size { times_shown(steps, extras, at) == 1 }
 
     spell = left.opposite()
@@ -92,14 +125,20 @@ pub fn review(afternoon: Afternoon, attempt: Timeline) -> Review {
     steps.push(Step { spell, cast: if tried is some(at) { extras.remove(at) } else { none } })
   }
 
+  prove (every step in steps { step.mark() == :undone })
+    == (tangle.spells.size == tangle.strays.size)
   Review { steps, extras }
 }
 
 // How many spells each room of the attempt is from noon.
 pub fn distances(afternoon: Afternoon, attempt: Timeline) -> List<Int> {
-  var tangle = Tangle { spells: afternoon.spells() }
+  proved require attempt.start() == afternoon.dusk()
+
+  var tangle = Tangle(afternoon)
   var found: List<Int> = [tangle.spells.size]
   for at, spell in attempt.spells {
+    invariant tangle.room == attempt.rooms[at]
+
     tangle.apply(spell, attempt.obstacle(at))
     found.push(tangle.spells.size)
   }
@@ -109,37 +148,80 @@ pub fn distances(afternoon: Afternoon, attempt: Timeline) -> List<Int> {
 
 // The spells that stand between the room and noon: what's left of the afternoon, and then the
 // player's strays. `strays` has the positions of those in `casts`.
-type Tangle { spells: List<Spell>, strays: List<Int> = [], casts: List<Cast> = [] }
+type Tangle {
+  spells: List<Spell>,
+  strays: List<Int> = [],
+  casts: List<Cast> = [],
+  afternoon: ProofOnly<Afternoon>,
+  room: ProofOnly<Room>,
+}
   claim @strays.size <= @spells.size
-  claim every at, cast in @casts { cast.at == at }
+  // The spells lead from noon to the room that the plan has reached, and none takes another back.
+  claim is_direct(@spells) and destination(@afternoon.noon(), @spells) == @room
+  // What's been undone, and then what's left to undo, is always the whole afternoon's undoing.
+  claim undone(@casts).size + @spells.size - @strays.size == @afternoon.spells().size
+  claim every thing: Thing {
+    thread(undone(@casts), thing) + thread(backward(@spells[..@spells.size - @strays.size]), thing)
+      == thread(backward(@afternoon.spells()), thing)
+  }
+  claim every at, cast in @casts { cast.at == at and (cast.fate != :stray or @strays.has(at)) }
   claim every at in @strays { 0 <= at < @casts.size and @casts[at].fate == :stray }
   claim every later in 0..@strays.size {
     every earlier in 0..later { @strays[earlier] < @strays[later] }
   }
 
+fn Tangle.new(afternoon: Afternoon) -> Tangle {
+  proof reaches_its_rooms(afternoon.timeline, afternoon.spells().size)
+  Tangle {
+    spells: afternoon.spells(),
+    afternoon: proof_only(afternoon),
+    room: proof_only(afternoon.dusk()),
+  }
+}
+
 fn Tangle.afternoon_left(self) -> Int { @spells.size - @strays.size }
 
 fn Tangle.apply(edit self, spell: Spell, obstacle: Obstacle?) {
+  proved require obstacle == @room.obstacle(spell)
+  claim @room == (old @room).after(spell) and identical(@afternoon, old @afternoon)
+
   at = @casts.size
+  spec room = @room
+  @room = proof_only(@room.after(spell))
   if obstacle is some(found) {
     @casts.push(Cast { at, spell, fate: :blocked(found) })
     return
   }
 
   cancelled = cancelled_by(spell, @spells) else {
+    proof goes_on(@afternoon.noon(), @spells, spell)
     @spells.push(spell)
     @strays.push(at)
     @casts.push(Cast { at, spell, fate: :stray })
     return
   }
 
-  among_strays = cancelled - @afternoon_left()
+  proof strikes_out(@afternoon.noon(), @spells, room, spell, cancelled)
+  proof stays_direct(@spells, cancelled)
+  spec left = @spells[..@spells.size - @strays.size]
+  spec casts = @casts
+  among_strays = cancelled - (@spells.size - @strays.size)
   _ = @spells.remove(cancelled)
   if among_strays < 0 {
+    prove @spells[..@spells.size - @strays.size] == left.without(cancelled)
+    prove every thing: Thing {
+      thread(backward(left), thing)
+        == thread([spell], thing) + thread(backward(left.without(cancelled)), thing)
+    } by {
+      can_go_first(left, spell, cancelled, thing)
+    }
+
     @casts.push(Cast { at, spell, fate: :undid })
   } else {
     stray = @strays.remove(among_strays)
     @casts[stray].fate = :detour
+    prove @spells[..@spells.size - @strays.size] == left
+    prove undone(@casts) == undone(casts)
     @casts.push(Cast { at, spell, fate: :detour })
   }
 }
@@ -155,15 +237,4 @@ spec fn is_true_to(cast: Cast, attempt: Timeline) -> Bool {
 
 spec fn times_shown(steps: [Step], extras: [Cast], at: Int) -> Int {
   steps.count(step => step.cast?.at == at) + extras.count(cast => cast.at == at)
-}
-
-proof fn shows_once(casts: [Cast], at: Int) {
-  require every i, cast in casts { cast.at == i }
-  claim times_shown(
-    casts.filter(cast => cast.fate == :undid).map(cast => Step { spell: cast.spell, cast }),
-    casts.filter(cast => cast.fate != :undid),
-    at,
-  ) == if 0 <= at < casts.size { 1 } else { 0 }
-
-  if casts.size > 0 { shows_once(casts[..casts.size - 1], at) }
 }

@@ -21,6 +21,8 @@ pub fn drop_cue() { @cue = none }
 
 // Shows the room as an attempt leaves it, with no spell under way.
 pub fn show_end(afternoon: Afternoon, attempt: Timeline) {
+  proved require attempt.start() == afternoon.dusk()
+
   @cue = none
   stage.show(attempt.end(), hours(afternoon, attempt)[attempt.spells.size])
 }
@@ -40,6 +42,8 @@ pub fn perform_afternoon(afternoon: Afternoon) {
 }
 
 pub fn perform_attempt(afternoon: Afternoon, attempt: Timeline) {
+  proved require attempt.start() == afternoon.dusk()
+
   for at in 0..attempt.spells.size {
     @cue = at
     await perform_step(afternoon, attempt, at)
@@ -48,6 +52,8 @@ pub fn perform_attempt(afternoon: Afternoon, attempt: Timeline) {
 
 // Acts out one step of an attempt, from the room as that step found it.
 pub fn perform_step(afternoon: Afternoon, attempt: Timeline, at: Int) {
+  proved require attempt.start() == afternoon.dusk()
+
   clock = hours(afternoon, attempt)
   pace = if attempt.obstacle(at) is none { casting_pace } else { blocked_pace }
   stage.show(attempt.rooms[at], clock[at])
@@ -55,6 +61,8 @@ pub fn perform_step(afternoon: Afternoon, attempt: Timeline, at: Int) {
 }
 
 fn hours(afternoon: Afternoon, attempt: Timeline) -> List<F64> {
+  proved require attempt.start() == afternoon.dusk()
+
   distances(afternoon, attempt).map(distance => hour_at(distance, afternoon))
 }
 

@@ -153,7 +153,7 @@ pub action demonstrate() {
   current = @round else return
   replay.stop()
   bring_room_into_view()
-  solution = current.review().steps.map(step => step.spell)
+  solution = current.review().solution()
   await acting.perform_attempt(current.afternoon, current.afternoon.attempt(solution))
   await sleep(lingering)
   settle()

@@ -1,7 +1,7 @@
 // When the order of spells matters, for the proofs of the diagram. None of it runs.
-import ../room { Room, independent_spells_commute }
+import ../room { Room, independent_spells_commute, is_reversible }
 import ../things { Spell, Thing }
-import ./routes { destination, takes_back }
+import ./routes { backward, destination, is_direct, takes_back }
 
 // The spells that touch this thing, in order.
 pub spec fn thread(spells: [Spell], thing: Thing) -> [Spell] {
@@ -119,5 +119,51 @@ proof fn ends_its_threads(spells: [Spell], spell: Spell) {
     prove every at in 0..earlier.size {
       if earlier[at] == spell and is_free_to_wait(earlier, at) { is_free_to_wait(spells, at) }
     }
+  }
+}
+
+// Taking a spell back is the same as never having cast it.
+pub proof fn strikes_out(start: Room, spells: [Spell], end: Room, spell: Spell, at: Int) {
+  require destination(start, spells) == end and takes_back(spell, spells, at)
+  claim destination(start, spells.without(at)) == end.after(spell)
+
+  can_wait(start, spells, at)
+  goes_on(start, spells.without(at), spells[at])
+  if destination(start, spells.without(at)) is some(room) { is_reversible(room, spells[at]) }
+}
+
+pub proof fn stays_direct(spells: [Spell], at: Int) {
+  require is_direct(spells) and is_free_to_wait(spells, at)
+  claim is_direct(spells.without(at))
+
+  spec last = spells[spells.size - 1]
+  spec earlier = spells[..spells.size - 1]
+  if at == spells.size - 1 {
+    prove spells.without(at) == earlier
+  } else {
+    stays_direct(earlier, at)
+    prove spells.without(at) == earlier.without(at) + [last]
+    prove every other in 0..earlier.size - 1 {
+      not takes_back(last, earlier.without(at), other)
+    } by {
+      prove not takes_back(last, earlier, if other < at { other } else { other + 1 })
+    }
+  }
+}
+
+// A spell that takes another back can go first in the way home, and no thread changes.
+pub proof fn can_go_first(spells: [Spell], spell: Spell, at: Int, thing: Thing) {
+  require takes_back(spell, spells, at)
+  claim thread(backward(spells), thing)
+    == thread([spell], thing) + thread(backward(spells.without(at)), thing)
+
+  spec last = spells[spells.size - 1]
+  spec earlier = spells[..spells.size - 1]
+  if at == spells.size - 1 {
+    prove spells.without(at) == earlier
+  } else {
+    can_go_first(earlier, spell, at, thing)
+    prove spells.without(at) == earlier.without(at) + [last]
+    prove backward(spells.without(at)) == [last.opposite()] + backward(earlier.without(at))
   }
 }
