@@ -1,3 +1,4 @@
+import ./samples { fewest_spells }
 import ./things { Thing }
 
 test "an afternoon uses only the things of its day" (day: Day, seed: u32) {
@@ -28,27 +29,12 @@ test "seeds give many different afternoons, from many different rooms" {
   expect Set.of(afternoons.map(afternoon => afternoon.noon())).size > 30
 }
 
-// This searches outward from both ends, and knows nothing of how spells depend on each other.
-fn shortest_undoing(afternoon: Afternoon, things: [Thing]) -> Int {
-  spells = things.flat_map(thing => spells_for(thing, things))
-  var near = Set.of([afternoon.dusk()]), far = Set.of([afternoon.noon()]), steps = 0
-  loop {
-    var grown = Set<Room>()
-    for room in near {
-      if far.has(room) { return steps }
-      for spell in spells { grown.add(room.after(spell)) }
-    }
-
-    near = replace(edit far, grown)
-    steps += 1
-  }
-}
-
 test "there's no shortcut, so every step has to be remembered" {
   set_time_limit(120s)
   for day in Day.all {
     for seed in 0..10 {
-      expect shortest_undoing(generate(day, u32(seed)), day.things()) == day.spell_count
+      afternoon = generate(day, u32(seed))
+      expect fewest_spells(afternoon.dusk(), afternoon.noon(), day.things()) == day.spell_count
     }
   }
 }

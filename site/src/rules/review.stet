@@ -29,6 +29,10 @@ pub table Mark | label: Str {
 }
 
 pub fn Step.mark(self) -> Mark {
+  claim (result == :missing) == (@cast is none)
+  claim (result == :undone) == (@cast?.fate == :undid)
+  claim (result == :blocked) == (@cast?.fate is some(:blocked(_)))
+
   cast = @cast else return :missing
   match cast.fate {
     :undid => :undone
@@ -51,6 +55,10 @@ pub fn Review.solution(self) -> List<Spell> { @steps.map(step => step.spell) }
 
 // The things that the steps touch, in the order that they come up.
 pub fn Review.threads(self) -> List<Thing> {
+  claim every thing: Thing {
+    result.count_of(thing) == if thread(@solution(), thing).is_empty() { 0 } else { 1 }
+  }
+
   Thing.all
     .filter(thing => @steps.any(step => step.spell.touches(thing)))
     .sorted_by(thing => @steps.find_where(step => step.spell.touches(thing)) else 0)
@@ -58,21 +66,32 @@ pub fn Review.threads(self) -> List<Thing> {
 
 // Whether a step above this position has to come before one at or below it, on account of `thing`.
 pub fn Review.binds(self, thing: Thing, at: Int) -> Bool {
+  claim result == any above in 0..at {
+    any below in at..@steps.size {
+      @steps[above].spell.touches(thing) and @steps[below].spell.touches(thing)
+    }
+  }
+
   @steps[..at].any(step => step.spell.touches(thing))
     and @steps[at..].any(step => step.spell.touches(thing))
 }
 
 pub fn review(afternoon: Afternoon, attempt: Timeline) -> Review {
   proved require attempt.start() == afternoon.dusk()
+  claim never panics
 
   // It finds fault exactly when the plan loses.
-  claim (attempt.end() == afternoon.noon())
-    == ((every step in result.steps { step.mark() == :undone })
-      and every cast in result.extras { cast.fate != :stray })
+  claim is_faultless(result) == (attempt.end() == afternoon.noon())
 
   // Its steps are the opposites of the apprentice's, with each thread in the order that undoes it.
   claim result.steps.size == afternoon.spells().size
   claim have_same_threads(result.solution(), backward(afternoon.spells()))
+
+  // A win with no spell to spare is drawn as the player wrote it. So with the two claims above, no
+  // win is shorter than the afternoon, and one that's as short keeps to the threads.
+  claim if attempt.end() == afternoon.noon() and attempt.spells.size <= afternoon.spells().size {
+    result.solution() == attempt.spells
+  }
 
   // Each spell of the plan is shown exactly once, under its own number, and with the obstacle that
   // it really met.
@@ -89,57 +108,37 @@ pub fn review(afternoon: Afternoon, attempt: Timeline) -> Review {
     }
   }
 
-  var tangle = Tangle(afternoon)
-  for at, spell in attempt.spells {
-    invariant tangle.casts.size == at and tangle.room == attempt.rooms[at]
-    invariant identical(tangle.afternoon, afternoon)
-    invariant every cast in tangle.casts { is_true_to(cast, attempt) }
-
-    tangle.apply(spell, attempt.obstacle(at))
-  }
-
-  var steps =
-    tangle.casts.filter(cast => cast.fate == :undid).map(cast => Step { spell: cast.spell, cast })
-  var extras = tangle.casts.filter(cast => cast.fate != :undid)
-  prove every at in 0..attempt.spells.size { times_shown(steps, extras, at) == 1 } by {
-    shows_once(tangle.casts, at)
-  }
-
+  tangle = untangle(afternoon, attempt)
   proof is_clear_at_noon(tangle)
-  prove tangle.strays.is_empty() == every cast in extras { cast.fate != :stray } by {
-    lists_its_strays(tangle)
-  }
-
-  for done, left in reverse tangle.spells[..tangle.afternoon_left()] {
-    invariant steps.map(step => step.spell)
-      == undone(tangle.casts) + backward(tangle.spells[done..tangle.afternoon_left()])
-    invariant (every step in steps { step.mark() == :undone }) == (done == tangle.afternoon_left())
-    invariant if done == tangle.afternoon_left() {
-      extras == tangle.casts.filter(cast => cast.fate != :undid)
-    }
-
-    invariant every at in 0..attempt.spells.size { times_shown(steps, extras, at) == 1 }
-
-    spell = left.opposite()
-    tried = extras.find_where(cast => cast.spell == spell)
-    steps.push(Step { spell, cast: if tried is some(at) { extras.remove(at) } else { none } })
-  }
-
-  prove (every step in steps { step.mark() == :undone })
-    == (tangle.spells.size == tangle.strays.size)
-  Review { steps, extras }
+  proof wastes_nothing(tangle.casts, attempt)
+  tangle.lay_out()
 }
 
 // How many spells each room of the attempt is from noon.
 pub fn distances(afternoon: Afternoon, attempt: Timeline) -> List<Int> {
   proved require attempt.start() == afternoon.dusk()
+  claim never panics
+  claim result.size == attempt.rooms.size and result[0] == afternoon.spells().size
+
+  // So the clock only shows noon when the room is as it was at noon.
+  claim every at, distance in result {
+    distance >= 0 and (distance == 0) == (attempt.rooms[at] == afternoon.noon())
+  }
+
+  // A spell that works moves it by one, and a blocked one doesn't move it.
+  claim every at, spell in attempt.spells {
+    (result[at + 1] - result[at]).abs() == if attempt.rooms[at].allows(spell) { 1 } else { 0 }
+  }
 
   var tangle = Tangle(afternoon)
   var found: List<Int> = [tangle.spells.size]
+  proof is_clear_at_noon(tangle)
   for at, spell in attempt.spells {
-    invariant tangle.room == attempt.rooms[at]
+    invariant tangle.room == attempt.rooms[at] and identical(tangle.afternoon, afternoon)
+    invariant found.size == at + 1 and found[at] == tangle.spells.size
 
     tangle.apply(spell, attempt.obstacle(at))
+    proof is_clear_at_noon(tangle)
     found.push(tangle.spells.size)
   }
 
@@ -165,6 +164,16 @@ type Tangle {
       == thread(backward(@afternoon.spells()), thing)
   }
   claim every at, cast in @casts { cast.at == at and (cast.fate != :stray or @strays.has(at)) }
+  claim every i, at in @strays {
+    0 <= at < @casts.size and @casts[at].spell == @spells[@spells.size - @strays.size + i]
+  }
+  claim every cast in @casts {
+    if cast.fate == :detour {
+      any other in @casts {
+        other.fate == :detour and other.spell == cast.spell.opposite()
+      }
+    }
+  }
   claim every at in @strays { 0 <= at < @casts.size and @casts[at].fate == :stray }
   claim every later in 0..@strays.size {
     every earlier in 0..later { @strays[earlier] < @strays[later] }
@@ -179,11 +188,70 @@ fn Tangle.new(afternoon: Afternoon) -> Tangle {
   }
 }
 
+fn untangle(afternoon: Afternoon, attempt: Timeline) -> Tangle {
+  proved require attempt.start() == afternoon.dusk()
+  claim identical(result.afternoon, afternoon) and result.room == attempt.end()
+  claim result.casts.size == attempt.spells.size
+  claim every cast in result.casts { is_true_to(cast, attempt) }
+
+  var tangle = Tangle(afternoon)
+  for at, spell in attempt.spells {
+    invariant tangle.casts.size == at and tangle.room == attempt.rooms[at]
+    invariant identical(tangle.afternoon, afternoon)
+    invariant every i in 0..at { was_cast(tangle.casts[i], attempt) }
+
+    tangle.apply(spell, attempt.obstacle(at))
+  }
+
+  tangle
+}
+
+// The steps that were undone come first. Each of the rest is matched with the first try at it.
+fn Tangle.lay_out(self) -> Review {
+  claim is_faultless(result) == @spells.is_empty()
+  claim result.solution() == undone(@casts) + backward(@spells[..@afternoon_left()])
+  claim every at in 0..@casts.size { times_shown(result.steps, result.extras, at) == 1 }
+  claim every cast in result.extras { @casts.has(cast) and cast.fate != :undid }
+  claim every step in result.steps {
+    if step.cast is some(cast) {
+      @casts.has(cast) and cast.spell == step.spell
+    } else {
+      every cast in result.extras { cast.spell != step.spell }
+    }
+  }
+
+  var steps =
+    @casts.filter(cast => cast.fate == :undid).map(cast => Step { spell: cast.spell, cast })
+  var extras = @casts.filter(cast => cast.fate != :undid)
+  prove every at in 0..@casts.size { times_shown(steps, extras, at) == 1 } by {
+    shows_once(@casts, at)
+  }
+
+  proof lists_its_strays(self)
+  for done, left in reverse @spells[..@afternoon_left()] {
+    invariant steps.map(step => step.spell)
+      == undone(@casts) + backward(@spells[done..@afternoon_left()])
+    invariant (every step in steps { step.mark() == :undone }) == (done == @afternoon_left())
+    invariant if done == @afternoon_left() { extras == @casts.filter(cast => cast.fate != :undid) }
+    invariant every at in 0..@casts.size { times_shown(steps, extras, at) == 1 }
+
+    spell = left.opposite()
+    tried = extras.find_where(cast => cast.spell == spell)
+    steps.push(Step { spell, cast: if tried is some(at) { extras.remove(at) } else { none } })
+  }
+
+  Review { steps, extras }
+}
+
 fn Tangle.afternoon_left(self) -> Int { @spells.size - @strays.size }
 
 fn Tangle.apply(edit self, spell: Spell, obstacle: Obstacle?) {
   proved require obstacle == @room.obstacle(spell)
   claim @room == (old @room).after(spell) and identical(@afternoon, old @afternoon)
+  claim (@spells.size - old @spells.size).abs() == if obstacle is none { 1 } else { 0 }
+  claim every at, cast in old @casts {
+    @casts[at] == cast or (cast.fate == :stray and @casts[at] == Cast { ..cast, fate: :detour })
+  }
 
   at = @casts.size
   spec room = @room
@@ -228,7 +296,23 @@ fn Tangle.apply(edit self, spell: Spell, obstacle: Obstacle?) {
 
 // The rest of this file says what the claims above mean.
 
+spec fn is_faultless(found: Review) -> Bool {
+  (every step in found.steps { step.mark() == :undone })
+    and every cast in found.extras { cast.fate != :stray }
+}
+
+// A spell is only said to have been canceled out if its opposite was cast too, and worked.
 spec fn is_true_to(cast: Cast, attempt: Timeline) -> Bool {
+  was_cast(cast, attempt)
+    and if cast.fate == :detour {
+      any other in 0..attempt.spells.size {
+        attempt.spells[other] == cast.spell.opposite()
+          and attempt.rooms[other].allows(attempt.spells[other])
+      }
+    }
+}
+
+spec fn was_cast(cast: Cast, attempt: Timeline) -> Bool {
   0 <= cast.at < attempt.spells.size and cast.spell == attempt.spells[cast.at] and match cast.fate {
     :blocked(obstacle) => attempt.rooms[cast.at].obstacle(cast.spell) == obstacle
     else => attempt.rooms[cast.at].allows(cast.spell)

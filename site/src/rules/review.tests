@@ -1,5 +1,5 @@
 import ./generator { generate }
-import ./samples { drain, fill, open_box, shoe_and_cup, shoe_out, shut_box, untie }
+import ./samples { drain, fewest_spells, fill, open_box, shoe_and_cup, shoe_out, shut_box, untie }
 import ./things { spells_for }
 import ./week { Day }
 
@@ -94,6 +94,32 @@ test "the review always agrees with the room" (day: Day, seed: u32, slips: List<
 
   // A step is only missing if the plan doesn't have it.
   for step in found.steps { expect (step.mark() == :missing) == not plan.has(step.spell) }
+}
+
+// The search is slow, so this keeps to a small room and a few slips.
+type FewSlips = List<Slip> where it.size <= 4
+
+test "the marks and the clock agree with a search for the way home" (seed: u32, slips: FewSlips) {
+  day = Day.wednesday
+  afternoon = generate(day, seed)
+  attempt = afternoon.attempt(slipped(day, afternoon.undoing(), slips))
+  searched = attempt.rooms.map(room => fewest_spells(room, afternoon.noon(), day.things()))
+  expect distances(afternoon, attempt) == searched
+
+  // Whatever brought the room nearer to noon undid a step, or else took back a stray.
+  found = review(afternoon, attempt)
+  casts = found.steps.filter_map(step => step.cast) + found.extras
+  (nearer, further) = (
+    casts.filter(cast => searched[cast.at + 1] < searched[cast.at]),
+    casts.filter(cast => searched[cast.at + 1] > searched[cast.at]),
+  )
+  expect nearer.all(cast => cast.fate is :undid | :detour)
+  expect further.all(cast => cast.fate is :stray | :detour)
+  expect nearer.count(cast => cast.fate == :detour) == further.count(cast => cast.fate == :detour)
+
+  // What's left to do is each step that isn't undone, and each stray.
+  strays = casts.count(cast => cast.fate == :stray)
+  expect searched.last() == day.spell_count - found.count(:undone) + strays
 }
 
 test "an order wins exactly when it keeps to every thread" (day: Day, seed: u32, swaps: List<u8>) {

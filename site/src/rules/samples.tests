@@ -1,7 +1,7 @@
-// Afternoons that are written by hand, for other tests to share.
+// Afternoons that are written by hand, and a slow search, for other tests to share.
 import ./afternoon { Afternoon }
 import ./room { Room }
-import ./things { Spell }
+import ./things { Spell, Thing, spells_for }
 
 pub const tie = Spell.turn(:shoe, true)
 pub const untie = Spell.turn(:shoe, false)
@@ -20,3 +20,19 @@ pub fn afternoon_of(spells: [Spell]) -> Afternoon {
 
 // The shoe ends up tied and shut in the box. The cup has nothing to do with either.
 pub fn shoe_and_cup() -> Afternoon { afternoon_of([tie, open_box, fill, shoe_in, shut_box]) }
+
+// This searches outward from both ends, and knows nothing of how spells depend on each other.
+pub fn fewest_spells(from: Room, to: Room, things: [Thing]) -> Int {
+  spells = things.flat_map(thing => spells_for(thing, things))
+  var near = Set.of([from]), far = Set.of([to]), steps = 0
+  loop {
+    var grown = Set<Room>()
+    for room in near {
+      if far.has(room) { return steps }
+      for spell in spells { grown.add(room.after(spell)) }
+    }
+
+    near = replace(edit far, grown)
+    steps += 1
+  }
+}

@@ -33,3 +33,10 @@ proof fn lists_its_strays(tangle: Tangle) {
     prove tangle.casts.filter(cast => cast.fate != :undid).has(tangle.casts[at])
   }
 }
+
+// If every spell of a plan undid something, then those spells are the plan.
+proof fn wastes_nothing(casts: [Cast], attempt: Timeline) {
+  require casts.size == attempt.spells.size
+  require every at, cast in casts { cast.spell == attempt.spells[at] }
+  claim if undone(casts).size >= casts.size { undone(casts) == attempt.spells }
+}
