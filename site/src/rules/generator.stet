@@ -2,19 +2,25 @@
 import random { Rng }
 import ./afternoon { Afternoon }
 import ./room { Room }
-import ./things { Spell, spells_for }
+import ./things { Spell, Thing, is_possible, spells_for }
 import ./week { Day }
 
 // The same day and seed always give the same afternoon, so that a link can name one.
 pub fn generate(day: Day, seed: u32) -> Afternoon {
   claim result.spells().size == day.spell_count
 
+  // Pip keeps to the day's things, so the day's spellbook has every spell that it takes to win.
+  claim every spell in result.spells() { is_in_the_book(spell.opposite(), day.things()) }
+
   things = day.things()
   spells = things.flat_map(thing => spells_for(thing, things))
+  prove every spell in spells { is_in_the_book(spell.opposite(), things) }
   var rng = random.stream(seed, Int(day))
   loop {
     var afternoon = Afternoon(lived_in_room(spells, edit rng))
     for _ in 0..day.spell_count {
+      invariant every spell in afternoon.spells() { spells.has(spell) }
+
       spell = next_spell(afternoon, spells, edit rng) else break
       afternoon.add(spell)
     }
@@ -59,4 +65,8 @@ fn is_interesting(spells: [Spell]) -> Bool {
   }
 
   has_chain and has_choice
+}
+
+spec fn is_in_the_book(spell: Spell, things: [Thing]) -> Bool {
+  things.has(spell.subject()) and is_possible(spell, things)
 }

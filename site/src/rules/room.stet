@@ -42,6 +42,8 @@ pub fn Room.occupant(self, container: Thing) -> Thing? {
 
 // A container is shut whenever it's put away, so only the nearest lid matters.
 pub fn Room.is_in_sight(self, thing: Thing) -> Bool {
+  claim result == if @holder(thing) is some(holder) { @is_on(holder) and @holder(holder) is none }
+
   holder = @holder(thing) else return true
   @is_on(holder)
 }

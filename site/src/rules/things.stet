@@ -19,6 +19,17 @@ pub fn Thing.is_container(self) -> Bool { @size > 0 }
 
 pub fn Thing.fits_in(self, container: Thing) -> Bool { @size < container.size }
 
+// The table says what the help does.
+pub proof fn what_can_be_put_away(thing: Thing, container: Thing) {
+  claim thing.packs_while_on == (thing is :shoe | :wool)
+  claim thing.fits_in(container) == match container {
+    :box => thing is not :box | :basket | :trunk
+    :basket => thing is not :basket | :trunk
+    :trunk => thing != :trunk
+    else => false
+  }
+}
+
 pub type Spell =
   | turn(thing: Thing, is_on: Bool)
   | put_in(thing: Thing, container: Thing)
@@ -55,8 +66,16 @@ pub fn Spell.depends_on(self, other: Spell) -> Bool {
 
 // The spells for one thing in a room that has `things`. Each is followed by its opposite.
 pub fn spells_for(thing: Thing, things: [Thing]) -> List<Spell> {
+  claim every spell: Spell {
+    result.has(spell) == (spell.subject() == thing and is_possible(spell, things))
+  }
+
   var spells: List<Spell> = [:turn(thing, true), :turn(thing, false)]
-  for container in things {
+  for at, container in things {
+    invariant every spell: Spell {
+      spells.has(spell) == (spell.subject() == thing and is_possible(spell, things[..at]))
+    }
+
     if thing.fits_in(container) {
       spells.push(:put_in(thing, container))
       spells.push(:take_out(thing, container))
@@ -64,4 +83,11 @@ pub fn spells_for(thing: Thing, things: [Thing]) -> List<Spell> {
   }
 
   spells
+}
+
+// Whether the room has any container that this spell needs, and the thing fits in it.
+pub spec fn is_possible(spell: Spell, things: [Thing]) -> Bool {
+  if spell.container() is some(container) {
+    things.has(container) and spell.subject().fits_in(container)
+  }
 }
