@@ -1,6 +1,8 @@
 import icons { Icon }
 import site
 import widgets/toasts
+import ./rules/round { Round }
+import ./state/acting
 import ./state/game
 import ./state/saved
 import ./views/diagram { Diagram }
@@ -13,6 +15,12 @@ import ./views/verdict { Verdict }
 import ./views/watching { ReadyControls, VanishingInk, WatchingControls }
 
 const config = site.Config { base: "./" }
+
+// Stars are only saved at the end of a cast.
+claim before saved.record(_, _) { Round.move_on(from: :casting) returned true }
+
+// The afternoon is only acted out as a round leaves its first phase, which it never comes back to.
+claim before acting.perform_afternoon(_) { Round.move_on(from: :ready) returned true }
 
 view Page() {
   <div class="page dark">

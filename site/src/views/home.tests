@@ -1,6 +1,10 @@
 import test_tabs { css, role, wait }
-import ../player { candle_in, cast, open_game, plan_for_candle, snuff, unwind, watch }
+import ../player {
+  candle_in, cast, choose, open_game, plan_for_candle, snuff, unwind, verdict, watch,
+}
+import ../rules/generator { generate }
 import ../rules/samples { open_box, shut_box }
+import ../rules/things { Spell }
 
 with test_tabs
 
@@ -25,6 +29,55 @@ test "a win's stars are kept, and a worse win doesn't lower them" {
   again.click("The week")
   expect again.is_visible("3 of 21 stars")
   expect again.count(css(".week li:nth-child(3) .earned")) == 3 and again.count(css(".earned")) == 3
+}
+
+const perfect_plan: List<Spell> = [unwind, open_box, snuff, candle_in, shut_box]
+
+test "a win that's watched to its end is kept too" {
+  tab = plan_for_candle(perfect_plan)
+  tab.click("Cast the plan")
+  wait(15s)
+  tab.reload()
+  expect tab.is_visible("Wednesday, 5 spells, 3 of 3 stars")
+}
+
+test "a win on the third try is shown and kept as one star" {
+  tab = plan_for_candle(perfect_plan[..3])
+  for spell in perfect_plan[3..] {
+    cast(tab)
+    tab.click("Mend the plan")
+    choose(tab, spell)
+  }
+
+  cast(tab)
+  expect tab.attribute(css(".verdict .stars"), "aria-label") == "1 of 3 stars"
+  expect tab.is_visible("You mended it, with the diagram's help.")
+  tab.reload()
+  expect tab.is_visible("Wednesday, 5 spells, 1 of 3 stars") and tab.is_visible("1 of 21 stars")
+}
+
+test "a plan that's left while it's being cast earns nothing" {
+  tab = plan_for_candle(perfect_plan)
+  tab.click("Cast the plan")
+  wait(2s)
+  tab.click("The week")
+  wait(15s)
+  expect tab.is_visible("0 of 21 stars")
+}
+
+test "wins in three tabs at once are all kept, and the worse of two doesn't count" {
+  best = plan_for_candle(perfect_plan)
+  worse = plan_for_candle([unwind] + perfect_plan)
+  monday = open_game("/?day=monday&seed=1")
+  _ = watch(monday)
+  for spell in generate(:monday, 1).undoing() { choose(monday, spell) }
+  for tab in [monday, best, worse] { tab.click("Cast the plan") }
+  wait(20s)
+  for tab in [monday, best, worse] {
+    expect verdict(tab) == "It never happened."
+    tab.click("The week")
+    expect tab.is_visible("6 of 21 stars")
+  }
 }
 
 test "a loss earns nothing, even after being shown how" {
