@@ -39,6 +39,8 @@ pub type Round {
     :planning => @tries >= 0
     :casting | :reviewing => @tries >= 1
   }
+  // No two lines have the same id, so striking out or dragging one never takes another with it.
+  claim @lines.all_distinct(line => line.id) and every line in @lines { line.id < @next_id }
 
 pub fn Round.new(day: Day, seed: u32) -> Round {
   claim result.day == day and result.seed == seed and result.phase == :ready
@@ -89,6 +91,7 @@ pub fn Round.write(edit self, spell: Spell) {
 
 // Takes the plan's lines in a new order, or with some struck out.
 pub fn Round.revise(edit self, lines: [Line]) {
+  proved require lines.all_distinct(line => line.id) and every line in lines { @lines.has(line) }
   claim @lines == if @phase == :planning { lines } else { old @lines }
   claim identical(self, Round { ..old self, lines: @lines })
 

@@ -36,6 +36,16 @@ test "striking out one of two like steps leaves the other" {
   expect tab.texts(css(".line .number-tag")) == ["1", "2"]
 }
 
+test "a step that's written after one was struck out can be struck out by itself" {
+  tab = plan_for_candle([snuff, unwind, open_box])
+  tab.click("Strike out step 1")
+  choose(tab, shut_box)
+  tab.click("Strike out step 1")
+  choose(tab, snuff)
+  tab.click("Strike out step 2")
+  expect written(tab) == ["Open the box", "Snuff the candle"]
+}
+
 test "a step can be dragged to another place" {
   tab = plan_for_candle([snuff, unwind, open_box])
   tab.drag(css(".words", text: "Open the box"), css(".words", text: "Unwind the wool"))
