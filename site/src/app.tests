@@ -3,7 +3,7 @@ import ./player {
   candle_in, caption, cast, choose, open_game, place_of, plan_for_candle, room_seen, snuff, verdict,
   watch,
 }
-import ./rules/things { Thing, spells_for }
+import ./rules/things { Spell, Thing, spells_for }
 import ./rules/week { Day }
 import ./rules/words { describe }
 
@@ -55,6 +55,7 @@ test "the ring goes round what can be seen, and a bubble shows what that hides" 
   expect caption(tab) == "Tie the shoe. Blocked! The shoe is inside the box."
   expect tab.attribute(css(".blockage"), "data-culprit") == "trunk"
   expect tab.attribute(css(".bubble"), "data-hidden") == "shoe"
+  expect tab.count(css(".bubble .bow")) == 0
 
   choose(tab, :turn(:trunk, true))
   wait(2s)
@@ -71,6 +72,26 @@ test "the ring goes round a shut lid, or round whatever has taken the space" {
   choose(tab, :put_in(:wool, :box))
   wait(2s)
   expect tab.attribute(css(".blockage"), "data-culprit") == "shoe"
+}
+
+test "the ring goes round an open box that holds the thing, or that should" {
+  tab = open_game()
+  choose(tab, :put_in(:shoe, :box))
+  for spell in [Spell.turn(:shoe, true), Spell.take_out(:wool, :box)] {
+    choose(tab, spell)
+    wait(2s)
+    expect tab.attribute(css(".blockage"), "data-culprit") == "box"
+  }
+}
+
+test "each button of the spellbook pictures what its spell does" {
+  tab = open_game()
+  buttons = List.filled_by(4, at => ".spells button:nth-child({at + 1})")
+  expect buttons.map(button => tab.texts(css(button)).join(""))
+    == ["Tie the shoe", "Untie the shoe", "Put the shoe in the box", "Take the shoe out of the box"]
+  expect buttons.map(button => tab.count(css("{button} .bow"))) == [1, 0, 0, 0]
+  expect buttons.map(button => tab.count(css("{button} .arrow"))) == [0, 0, 1, 1]
+  expect buttons.map(button => tab.count(css("{button} .arrow.out"))) == [0, 0, 0, 1]
 }
 
 test "with reduced motion, a thing is never drawn in midair" {

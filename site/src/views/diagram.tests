@@ -100,6 +100,15 @@ test "each knot is on its own thing's thread, under that thing's picture" {
   knots = List.filled_by(5, row => tab.attribute(in_row(row + 1, ".knot"), "x") else "")
   expect knots == ["16.7%", "50.0%", "50.0%", "16.7%", "83.3%"]
   expect tab.attribute(in_row(3, ".hitch"), "cx") == "16.7%" and tab.count(css(".hitch")) == 1
+  expect ["x1", "x2"].map(end => tab.attribute(in_row(3, ".bridge"), end) else "")
+    == ["50.0%", "16.7%"]
+  for (thing, x) in [("box", "16.7%"), ("candle", "50.0%"), ("wool", "83.3%")] {
+    expect tab.count(css("[data-thread={thing}] line[x1='{x}'][x2='{x}']")) == 10
+  }
+
+  for (thing, part) in [("box", ".lid"), ("candle", ".flame"), ("wool", ".ball")] {
+    expect tab.count(css("[data-spool={thing}] {part}")) == 1
+  }
 }
 
 test "a clean win is drawn in the player's order, with nothing left over" {

@@ -23,6 +23,20 @@ test "writing a plan leaves the room alone" {
   expect room_seen(tab) == dusk
 }
 
+test "a step's picture shows its thing as the spell leaves it" {
+  tab = plan_for_candle([snuff])
+  expect tab.count(css(".line .picture")) == 1 and tab.count(css(".line .flame")) == 0
+  choose(tab, snuff.opposite())
+  expect tab.count(css(".line .picture")) == 2 and tab.count(css(".line .flame")) == 1
+}
+
+test "the verdict pictures a thing as it is now, and says how it was at noon" {
+  tab = plan_for_candle([unwind])
+  cast(tab)
+  expect tab.texts(css(".wrong li")) == ["The candle is lit. At noon it was unlit and in the box."]
+  expect tab.count(css(".wrong .flame")) == 1
+}
+
 test "the spellbook has only the day's things" {
   tab = plan_for_candle([])
   expect tab.texts(role(:tab)) == ["shoe", "wool", "cup", "candle", "box", "basket"]
