@@ -161,6 +161,7 @@ test "a player with a perfect memory wins the whole week" {
   var lengths = List<Int>()
   for day in Day.all {
     noon = room_seen(tab)
+    expect tab.count(css(".ink li")) == day.spell_count and tab.count(css(".ink b")) == 0
     seen = watch(tab)
     lengths.push(seen.size)
     for line in reverse seen {

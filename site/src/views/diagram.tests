@@ -159,3 +159,19 @@ test "mending in the middle of a replay stops it" {
     }
   }
 }
+
+test "a replay stops the demonstration, and the demonstration stops a replay" {
+  tab = muddled()
+  tab.click("Show me how")
+  wait(1s)
+  tab.click("Replay step 6")
+  for _ in 0..4 {
+    wait(1s)
+    expect caption(tab) == "Empty the cup. Blocked! The cup is already empty."
+    expect tab.count(css(".steps [aria-current]")) == 0
+  }
+
+  tab.click("Show me how")
+  wait(9.5s)
+  expect caption(tab) == "Unwind the wool." and hour_hand(tab) == "rotate(0.0)"
+}

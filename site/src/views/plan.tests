@@ -96,6 +96,17 @@ test "a blocked step is shown in the room, and the rest of the plan goes on" {
   expect tab.texts(css(".wrong small")) == ["At noon it was unlit and in the box."]
 }
 
+test "a plan that's being cast shows which step it has reached, and how the others went" {
+  tab = plan_for_candle([candle_in, snuff, unwind])
+  tab.click("Cast the plan")
+  wait(6s)
+  expect caption(tab) == "Unwind the wool." and tab.is_visible("Spell 3 of 3")
+  expect tab.texts(css(".line[aria-current] .words")) == ["Unwind the wool"]
+  expect tab.attribute(css(".line:nth-child(1) .failed"), "aria-label")
+    == "Blocked. The box is shut."
+  expect tab.count(css(".line:nth-child(2) .worked")) == 1
+}
+
 test "a plan with a blocked step still wins if the room is restored" {
   tab = plan_for_candle([candle_in, snuff, open_box, candle_in, shut_box, unwind])
   cast(tab)

@@ -1,5 +1,5 @@
 import test_tabs { css, wait }
-import ../player { candle_afternoon, caption, hour_hand, open_game, room_seen, watch }
+import ../player { candle_afternoon, caption, choose, hour_hand, open_game, room_seen, watch }
 
 with test_tabs
 
@@ -86,4 +86,15 @@ test "a link that names no afternoon opens the first screen" {
   ] {
     expect open_game(address).is_visible("Play Monday")
   }
+}
+
+test "a practice spell that's under way doesn't hurry the afternoon" {
+  tab = open_game()
+  choose(tab, :turn(:shoe, true))
+  tab.click("Play Monday")
+  tab.click("Watch the afternoon")
+  tab.click("Pause")
+  noon = room_seen(tab)
+  wait(5s)
+  expect hour_hand(tab) == "rotate(0.0)" and room_seen(tab) == noon
 }

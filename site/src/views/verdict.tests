@@ -1,0 +1,39 @@
+import test_tabs { BrowserTab, css }
+import ../player {
+  candle_in, caption, cast, choose, hour_hand, plan_for_candle, snuff, unwind, watch,
+}
+import ../rules/samples { open_box, shut_box }
+
+with test_tabs
+
+fn mood(tab: BrowserTab) -> Text { tab.attribute(css("[data-mood]"), "data-mood") else "" }
+
+test "the caption, the clock and Pip all agree that a win is a win" {
+  tab = plan_for_candle([unwind, open_box, snuff, candle_in, shut_box])
+  cast(tab)
+  expect tab.is_visible("First try, and not a spell wasted.")
+  expect caption(tab) == "Noon again, and everything is exactly as it was."
+  expect hour_hand(tab) == "rotate(0.0)" and mood(tab) == "delighted"
+}
+
+test "after a loss, the clock shows how much is left to undo" {
+  tab = plan_for_candle([unwind, snuff])
+  cast(tab)
+  expect caption(tab) == "This is the room as your plan leaves it."
+  expect hour_hand(tab) == "rotate(108.0)" and mood(tab) == "sheepish"
+}
+
+test "another go at the same day is a new afternoon each time, after a win or a loss" {
+  tab = plan_for_candle([unwind, open_box, snuff, candle_in, shut_box])
+  var afternoons = Set<List<Text>>()
+  for _ in 0..3 {
+    cast(tab)
+    tab.click("Another Wednesday")
+    expect caption(tab) == "Noon on Wednesday. This is how the room has to end up."
+    _ = afternoons.add(watch(tab))
+    expect tab.is_visible("Pip cast 5 spells. You've written 0.")
+    choose(tab, snuff)
+  }
+
+  expect afternoons.size == 3
+}
