@@ -1,5 +1,8 @@
+import codec
+import sha256 { sha256 }
 import ./samples { fewest_spells }
 import ./things { Thing }
+import ./words { describe }
 
 test "an afternoon uses only the things of its day" (day: Day, seed: u32) {
   afternoon = generate(day, seed)
@@ -37,4 +40,24 @@ test "there's no shortcut, so every step has to be remembered" {
       expect fewest_spells(afternoon.dusk(), afternoon.noon(), day.things()) == day.spell_count
     }
   }
+}
+
+// A link names only a day and a seed. If this fails, links that people have shared now show other
+// afternoons, so only record a new digest if that's meant.
+test "a day and a seed give the afternoon that they always have" {
+  var record = ""
+  for day in Day.all {
+    for seed in 0..50 {
+      afternoon = generate(day, u32(seed))
+      for thing in day.things() {
+        state = afternoon.noon().state(thing)
+        record.add("{state.is_on} {state.holder?.name else "out"} ")
+      }
+
+      for spell in afternoon.spells() { record.add("{describe(spell)} ") }
+    }
+  }
+
+  expect codec.hex(sha256(record))
+    == "e7c444a1175f3807e5783c2a49aad7eb48e08017d058fef610cefbf78924f67a"
 }

@@ -98,3 +98,20 @@ test "a practice spell that's under way doesn't hurry the afternoon" {
   wait(5s)
   expect hour_hand(tab) == "rotate(0.0)" and room_seen(tab) == noon
 }
+
+test "a link with a large seed shows the afternoon that it always has" {
+  expect watch(open_game("/?day=sunday&seed=4000000123")) == [
+    "Open the box.",
+    "Open the umbrella.",
+    "Put the cup in the box.",
+    "Shut the box.",
+    "Take the cat out of the basket.",
+    "Snuff the candle.",
+    "Shut the basket.",
+    "Open the trunk.",
+    "Wake the cat.",
+    "Take the wool out of the trunk.",
+    "Wind the wool.",
+    "Shut the trunk.",
+  ]
+}
