@@ -127,12 +127,12 @@ pub proof fn keeping_to_the_threads_wins(afternoon: Afternoon, plan: [Spell]) {
   claim destination(afternoon.dusk(), plan) == afternoon.noon()
   claim afternoon.is_undone_by(plan)
 
-  reaches_its_rooms(afternoon.timeline, afternoon.spells().size)
   goes_back(afternoon.noon(), afternoon.spells(), afternoon.dusk())
   only_threads_matter(afternoon.dusk(), plan, backward(afternoon.spells()))
   reaches_its_rooms(afternoon.attempt(plan), plan.size)
 }
 
+// A timeline agrees with `destination`, for as long as no spell is blocked.
 pub proof fn reaches_its_rooms(timeline: Timeline, count: Int) {
   require 0 <= count <= timeline.spells.size
 

@@ -132,7 +132,6 @@ pub fn distances(afternoon: Afternoon, attempt: Timeline) -> List<Int> {
 
   var tangle = Tangle(afternoon)
   var found: List<Int> = [tangle.spells.size]
-  proof is_clear_at_noon(tangle)
   for at, spell in attempt.spells {
     invariant tangle.room == attempt.rooms[at] and identical(tangle.afternoon, afternoon)
     invariant found.size == at + 1 and found[at] == tangle.spells.size

@@ -71,11 +71,7 @@ pub fn spells_for(thing: Thing, things: [Thing]) -> List<Spell> {
   }
 
   var spells: List<Spell> = [:turn(thing, true), :turn(thing, false)]
-  for at, container in things {
-    invariant every spell: Spell {
-      spells.has(spell) == (spell.subject() == thing and is_possible(spell, things[..at]))
-    }
-
+  for container in things {
     if thing.fits_in(container) {
       spells.push(:put_in(thing, container))
       spells.push(:take_out(thing, container))

@@ -28,10 +28,6 @@ proof fn is_clear_at_noon(tangle: Tangle) {
 proof fn lists_its_strays(tangle: Tangle) {
   claim tangle.strays.is_empty()
     == every cast in tangle.casts.filter(cast => cast.fate != :undid) { cast.fate != :stray }
-
-  if tangle.strays.first() is some(at) {
-    prove tangle.casts.filter(cast => cast.fate != :undid).has(tangle.casts[at])
-  }
 }
 
 // If every spell of a plan undid something, then those spells are the plan.

@@ -59,7 +59,6 @@ pub proof fn never_comes_full_circle(start: Room, spells: [Spell]) {
 
   if destination(start, spells) is some(end) {
     leaves_traces(start, spells, end)
-    prove latest(spells, spells[spells.size - 1].subject()) is not none
 
     // The smallest thing that was touched isn't as it was.
     prove every thing: Thing {
@@ -125,6 +124,7 @@ spec fn has_strayed(start: Room, spells: [Spell], end: Room, thing: Thing) -> Bo
   }
 }
 
+// Both of those hold all along a direct route, since only taking a spell back could break them.
 proof fn leaves_traces(start: Room, spells: [Spell], end: Room) {
   require is_direct(spells) and destination(start, spells) == end
   claim every thing: Thing { is_as_left(spells, end, thing) }
@@ -150,6 +150,7 @@ proof fn leaves_traces(start: Room, spells: [Spell], end: Room) {
   }
 }
 
+// Whether this spell is the opposite of the last one on each of its things.
 spec fn undoes_latest(earlier: [Spell], spell: Spell) -> Bool {
   latest(earlier, spell.subject()) == spell.opposite()
     and if spell.container() is some(container) { latest(earlier, container) == spell.opposite() }
@@ -160,18 +161,12 @@ proof fn finds_what_is_taken_back(earlier: [Spell], spell: Spell) {
     any at in 0..earlier.size { takes_back(spell, earlier, at) }
   }
 
-  if earlier.last() is some(last) {
-    if last.depends_on(spell) {
-      prove if undoes_latest(earlier, spell) { takes_back(spell, earlier, earlier.size - 1) }
-    } else {
-      finds_what_is_taken_back(earlier[..earlier.size - 1], spell)
-      prove every at in 0..earlier.size - 1 {
-        if takes_back(spell, earlier[..earlier.size - 1], at) { takes_back(spell, earlier, at) }
-      }
-    }
+  if earlier.last() is some(last) and not last.depends_on(spell) {
+    finds_what_is_taken_back(earlier[..earlier.size - 1], spell)
   }
 }
 
+// Whether `spells` and `end` are `earlier` and `room`, one spell further along a direct route.
 spec fn is_next(earlier: [Spell], room: Room, spell: Spell, spells: [Spell], end: Room) -> Bool {
   room.allows(spell)
     and end == room.after(spell)

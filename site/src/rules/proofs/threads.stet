@@ -17,6 +17,7 @@ pub proof fn only_threads_matter(start: Room, a: [Spell], b: [Spell]) {
   require have_same_threads(a, b)
   claim a.size == b.size and destination(start, a) == destination(start, b)
 
+  // The last spell of `a` can wait until the end of `b` too, and then both are one shorter.
   if a.last() is some(last) {
     spec earlier = a[..a.size - 1]
     prove every thing: Thing {
@@ -31,7 +32,6 @@ pub proof fn only_threads_matter(start: Room, a: [Spell], b: [Spell]) {
       can_wait(start, b, at)
       prove have_same_threads(earlier, b.without(at)) by {
         prove every thing: Thing { thread(earlier, thing) == thread(b.without(at), thing) } by {
-          grows_by_last(a, thing)
           waits_off_thread(b, at, thing)
         }
       }
@@ -40,7 +40,6 @@ pub proof fn only_threads_matter(start: Room, a: [Spell], b: [Spell]) {
     }
   } else if b.last() is some(last) {
     grows_by_last(b, last.subject())
-    prove thread(a, last.subject()).size == 0
   }
 }
 
@@ -57,14 +56,9 @@ pub proof fn can_wait(start: Room, spells: [Spell], at: Int) {
 
   spec last = spells[spells.size - 1]
   spec earlier = spells[..spells.size - 1]
-  if at == spells.size - 1 {
-    prove spells.without(at) + [spells[at]] == spells
-  } else {
+  if at < spells.size - 1 {
     can_wait(start, earlier, at)
-    prove spells.without(at) == earlier.without(at) + [last]
     goes_on(start, earlier.without(at), spells[at])
-    goes_on(start, earlier.without(at), last)
-    goes_on(start, spells.without(at), spells[at])
     if destination(start, earlier.without(at)) is some(room) {
       independent_spells_commute(room, last, spells[at])
       independent_spells_commute(room, spells[at], last)
@@ -92,13 +86,10 @@ proof fn waits_off_thread(spells: [Spell], at: Int, thing: Thing) {
   require is_free_to_wait(spells, at)
   claim thread(spells, thing) == thread(spells.without(at), thing) + thread([spells[at]], thing)
 
-  grows_by_last(spells, thing)
-  if at < spells.size - 1 {
-    waits_off_thread(spells[..spells.size - 1], at, thing)
-    prove spells.without(at) == spells[..spells.size - 1].without(at) + [spells[spells.size - 1]]
-  }
+  if at < spells.size - 1 { waits_off_thread(spells[..spells.size - 1], at, thing) }
 }
 
+// A spell that's last on each of its threads has nothing after it that depends on it.
 proof fn ends_its_threads(spells: [Spell], spell: Spell) {
   require every thing: Thing {
     if spell.touches(thing) { thread(spells, thing).last() == spell }
@@ -106,20 +97,10 @@ proof fn ends_its_threads(spells: [Spell], spell: Spell) {
 
   claim any at in 0..spells.size { spells[at] == spell and is_free_to_wait(spells, at) }
 
-  prove thread(spells, spell.subject()).size > 0
-
   spec last = spells[spells.size - 1]
   spec earlier = spells[..spells.size - 1]
   grows_by_last(spells, spell.subject())
-  if spell.container() is some(container) { grows_by_last(spells, container) }
-  if last.depends_on(spell) {
-    prove last == spell and is_free_to_wait(spells, spells.size - 1)
-  } else {
-    ends_its_threads(earlier, spell)
-    prove every at in 0..earlier.size {
-      if earlier[at] == spell and is_free_to_wait(earlier, at) { is_free_to_wait(spells, at) }
-    }
-  }
+  if not last.depends_on(spell) { ends_its_threads(earlier, spell) }
 }
 
 // Taking a spell back is the same as never having cast it.
@@ -128,27 +109,16 @@ pub proof fn strikes_out(start: Room, spells: [Spell], end: Room, spell: Spell, 
   claim destination(start, spells.without(at)) == end.after(spell)
 
   can_wait(start, spells, at)
-  goes_on(start, spells.without(at), spells[at])
   if destination(start, spells.without(at)) is some(room) { is_reversible(room, spells[at]) }
 }
 
+// Striking such a spell out leaves no new pair to cancel, since it stood between none.
 pub proof fn stays_direct(spells: [Spell], at: Int) {
   require is_direct(spells) and is_free_to_wait(spells, at)
   claim is_direct(spells.without(at))
 
-  spec last = spells[spells.size - 1]
   spec earlier = spells[..spells.size - 1]
-  if at == spells.size - 1 {
-    prove spells.without(at) == earlier
-  } else {
-    stays_direct(earlier, at)
-    prove spells.without(at) == earlier.without(at) + [last]
-    prove every other in 0..earlier.size - 1 {
-      not takes_back(last, earlier.without(at), other)
-    } by {
-      prove not takes_back(last, earlier, if other < at { other } else { other + 1 })
-    }
-  }
+  if at < spells.size - 1 { stays_direct(earlier, at) }
 }
 
 // A spell that takes another back can go first in the way home, and no thread changes.
