@@ -36,7 +36,7 @@ pub view Apprentice(mood: Mood, raised: F64) {
 }
 
 view WandArm(angle: F64) {
-  <g transform="translate(18 -108) rotate({angle.to_fixed(1)})">
+  <g class="wand-arm" transform="translate(18 -108) rotate({angle.to_fixed(1)})">
     <path d="M50 0 H114" stroke-width="8"/>
     <path d="M50 0 H100" stroke="#a8692a" stroke-width="3"/>
     <path d="M102 0 H114" stroke="#fff8e6" stroke-width="3"/>

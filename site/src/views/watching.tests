@@ -88,15 +88,17 @@ test "a link that names no afternoon opens the first screen" {
   }
 }
 
-test "a practice spell that's under way doesn't hurry the afternoon" {
+test "a practice spell that's under way stops when a day begins" {
   tab = open_game()
+  at_rest = tab.attribute(css(".wand-arm"), "transform")
   choose(tab, :turn(:shoe, true))
+  wait(600ms)
+  expect tab.attribute(css(".wand-arm"), "transform") != at_rest
   tab.click("Play Monday")
-  tab.click("Watch the afternoon")
-  tab.click("Pause")
-  noon = room_seen(tab)
-  wait(5s)
-  expect hour_hand(tab) == "rotate(0.0)" and room_seen(tab) == noon
+  for _ in 0..5 {
+    wait(200ms)
+    expect tab.attribute(css(".wand-arm"), "transform") == at_rest
+  }
 }
 
 test "a link with a large seed shows the afternoon that it always has" {
