@@ -28,6 +28,12 @@ test "forgetting to take the shoe out blocks one step, and puts another out of t
   expect found.extras.is_empty()
 }
 
+test "a step in its right place isn't out of turn, though it shuts a mess in" {
+  found = review_of([open_box, shoe_out, untie, :put_in(:wool, :box), shut_box, drain])
+  expect found.count(:undone) == 4 and found.count(:mistimed) == 0
+  expect found.extras == [Cast { at: 3, spell: :put_in(:wool, :box), fate: :stray }]
+}
+
 test "a step that was blocked and then done counts as undone" {
   found = review_of([untie, open_box, shoe_out, untie, shut_box, drain])
   expect found.count(:undone) == 5
