@@ -108,6 +108,11 @@ pub fn review(afternoon: Afternoon, attempt: Timeline) -> Review {
     }
   }
 
+  // A step is only called out of turn if one above it on a thread hadn't had its turn.
+  claim every at, step in result.steps {
+    if step.mark() == :mistimed { jumps_the_queue(step, result.steps[..at]) }
+  }
+
   tangle = untangle(afternoon, attempt)
   proof is_clear_at_noon(tangle)
   proof wastes_nothing(tangle.casts, attempt)
@@ -298,6 +303,14 @@ fn Tangle.apply(edit self, spell: Spell, obstacle: Obstacle?) {
 spec fn is_faultless(found: Review) -> Bool {
   (every step in found.steps { step.mark() == :undone })
     and every cast in found.extras { cast.fate != :stray }
+}
+
+spec fn jumps_the_queue(step: Step, above: [Step]) -> Bool {
+  any other in above {
+    other.spell.depends_on(step.spell)
+      and (other.mark() is :missing | :blocked | :mistimed
+        or (other.cast is some(first) and step.cast is some(second) and first.at >= second.at))
+  }
 }
 
 // A spell is only said to have been canceled out if its opposite was cast too, and worked.

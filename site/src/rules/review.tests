@@ -102,6 +102,23 @@ test "the review always agrees with the room" (day: Day, seed: u32, slips: List<
   for step in found.steps { expect (step.mark() == :missing) == not plan.has(step.spell) }
 }
 
+// Each pair says where a spell that the afternoon didn't call for goes, and which it is.
+test "no step of a plan that's in order is out of turn, unless one was blocked" (
+  day: Day,
+  seed: u32,
+  additions: List<(u8, u8)>,
+) {
+  afternoon = generate(day, seed)
+  var plan = afternoon.undoing()
+  uncalled_for =
+    day.things().flat_map(thing => spells_for(thing, day.things())).filter(it => not plan.has(it))
+  for (at, choice) in additions {
+    plan.insert(at % plan.size, uncalled_for[choice % uncalled_for.size])
+    found = review(afternoon, afternoon.attempt(plan))
+    expect found.count(:mistimed) == 0 or found.count(:blocked) > 0
+  }
+}
+
 // The search is slow, so this keeps to a small room and a few slips.
 type FewSlips = List<Slip> where it.size <= 4
 
