@@ -18,13 +18,16 @@ pub type Fate = undid | blocked(obstacle: Obstacle) | stray | detour
 // A spell of the plan, and its position there.
 pub data Cast { at: Int, spell: Spell, fate: Fate }
 
-// A spell that the afternoon called for, and the player's try at it if they remembered it.
-pub data Step { spell: Spell, cast: Cast? }
+// A spell that the afternoon called for, and the player's try at it if they remembered it. A try is
+// early if it didn't wait for a step above it on one of its threads.
+pub data Step { spell: Spell, cast: Cast?, is_early: Bool = false }
 
+// A try that works can still undo nothing. Either it was early, or a new mess was in its way.
 pub table Mark | label: Str {
   undone       | "undone"
   blocked      | "blocked"
   mistimed     | "out of turn"
+  spoiled      | "spoiled"
   missing      | "missing"
 }
 
@@ -37,8 +40,14 @@ pub fn Step.mark(self) -> Mark {
   match cast.fate {
     :undid => :undone
     :blocked(_) => :blocked
-    :stray | :detour => :mistimed
+    :stray | :detour => if @is_early { :mistimed } else { :spoiled }
   }
+}
+
+// Whether this step had yet to have its turn, when a try that has to wait for it was cast.
+fn Step.holds_up(self, later: Cast) -> Bool {
+  has_had_its_turn = @mark() is :undone | :spoiled and @cast is some(cast) and cast.at < later.at
+  @spell.depends_on(later.spell) and not has_had_its_turn
 }
 
 pub data Review {
@@ -108,10 +117,9 @@ pub fn review(afternoon: Afternoon, attempt: Timeline) -> Review {
     }
   }
 
-  // A step is only called out of turn if one above it on a thread hadn't had its turn.
-  claim every at, step in result.steps {
-    if step.mark() == :mistimed { jumps_the_queue(step, result.steps[..at]) }
-  }
+  // A step is only called out of turn if one above it on a thread hadn't had its turn, and is only
+  // called spoiled if they all had.
+  claim is_fair_about_order(result.steps)
 
   tangle = untangle(afternoon, attempt)
   proof is_clear_at_noon(tangle)
@@ -213,6 +221,7 @@ fn untangle(afternoon: Afternoon, attempt: Timeline) -> Tangle {
 // The steps that were undone come first. Each of the rest is matched with the first try at it.
 fn Tangle.lay_out(self) -> Review {
   claim is_faultless(result) == @spells.is_empty()
+  claim is_fair_about_order(result.steps)
   claim result.solution() == undone(@casts) + backward(@spells[..@afternoon_left()])
   claim every at in 0..@casts.size { times_shown(result.steps, result.extras, at) == 1 }
   claim every cast in result.extras { @casts.has(cast) and cast.fate != :undid }
@@ -238,10 +247,16 @@ fn Tangle.lay_out(self) -> Review {
     invariant (every step in steps { step.mark() == :undone }) == (done == @afternoon_left())
     invariant if done == @afternoon_left() { extras == @casts.filter(cast => cast.fate != :undid) }
     invariant every at in 0..@casts.size { times_shown(steps, extras, at) == 1 }
+    invariant is_fair_about_order(steps)
 
     spell = left.opposite()
-    tried = extras.find_where(cast => cast.spell == spell)
-    steps.push(Step { spell, cast: if tried is some(at) { extras.remove(at) } else { none } })
+    if extras.find_where(cast => cast.spell == spell) is some(at) {
+      cast = extras.remove(at)
+      is_early = steps.any(above => above.holds_up(cast))
+      steps.push(Step { spell, cast, is_early })
+    } else {
+      steps.push(Step { spell, cast: none })
+    }
   }
 
   Review { steps, extras }
@@ -303,6 +318,14 @@ fn Tangle.apply(edit self, spell: Spell, obstacle: Obstacle?) {
 spec fn is_faultless(found: Review) -> Bool {
   (every step in found.steps { step.mark() == :undone })
     and every cast in found.extras { cast.fate != :stray }
+}
+
+spec fn is_fair_about_order(steps: [Step]) -> Bool {
+  every at, step in steps {
+    if step.mark() is :mistimed | :spoiled {
+      (step.mark() == :mistimed) == jumps_the_queue(step, steps[..at])
+    }
+  }
 }
 
 spec fn jumps_the_queue(step: Step, above: [Step]) -> Bool {

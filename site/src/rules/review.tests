@@ -30,7 +30,7 @@ test "forgetting to take the shoe out blocks one step, and puts another out of t
 
 test "a step in its right place isn't out of turn, though it shuts a mess in" {
   found = review_of([open_box, shoe_out, untie, :put_in(:wool, :box), shut_box, drain])
-  expect found.count(:undone) == 4 and found.count(:mistimed) == 0
+  expect found.count(:undone) == 4 and marks(found).last() == (shut_box, Mark.spoiled)
   expect found.extras == [Cast { at: 3, spell: :put_in(:wool, :box), fate: :stray }]
 }
 
@@ -96,6 +96,13 @@ test "the review always agrees with the room" (day: Day, seed: u32, slips: List<
   for at, cast in casts {
     obstacle: Obstacle? = if cast.fate is :blocked(met) { met } else { none }
     expect cast.at == at and obstacle == attempt.obstacle(at)
+  }
+
+  // A step is only spoiled if one of the other steps had worked before it.
+  for step in found.steps {
+    if step.mark() == :spoiled and step.cast is some(cast) {
+      expect found.extras.any(other => other.at < cast.at and other.fate is :stray | :detour)
+    }
   }
 
   // A step is only missing if the plan doesn't have it.

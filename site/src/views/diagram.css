@@ -13,6 +13,7 @@
 .undone { --mark: var(--undone) }
 .blocked { --mark: var(--blocked) }
 .mistimed { --mark: #a35a00 }
+.spoiled { --mark: #1f6aa5 }
 .missing { --mark: #6b3fa0 }
 
 .spools { position: sticky; top: 0; z-index: 1; display: flex; padding: 0.3rem 0 0.1rem; background: var(--paper) }

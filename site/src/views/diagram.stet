@@ -24,6 +24,7 @@ table glyph(mark: Mark) -> Str {
   :undone   => "M-4.5 0.5 L-1.5 3.5 L4.5 -3.5"
   :blocked  => "M-3.5 -3.5 L3.5 3.5 M3.5 -3.5 L-3.5 3.5"
   :mistimed => "M0 -5 V1 M0 4.8 V5"
+  :spoiled  => "M-5 1.5 C-2.5 -6.5 2.5 6.5 5 -1.5"
   :missing  => "M-3 -2.5 C-3 -7 4 -6.5 3 -2.5 C2.5 -0.5 0 -0.8 0 1.5 M0 5 V5.2"
 }
 
@@ -69,7 +70,8 @@ fn remark(step: Step) -> Text {
   match cast.fate {
     :undid => "Your step {cast.at + 1}."
     :blocked(obstacle) => "Your step {cast.at + 1} was blocked. {explain(obstacle)}"
-    :stray | :detour => "Your step {cast.at + 1} came out of turn."
+    :stray | :detour if step.mark() == :mistimed => "Your step {cast.at + 1} came out of turn."
+    :stray | :detour => "Your step {cast.at + 1} was in order, but an earlier mess spoiled it."
   }
 }
 

@@ -1,6 +1,7 @@
 import test_tabs { BrowserTab, css, wait }
 import ../player {
-  candle_in, caption, cast, hour_hand, plan_for_candle, room_seen, snuff, unwind, verdict,
+  candle_in, caption, cast, choose, hour_hand, open_game, plan_for_candle, room_seen, snuff, unwind,
+  verdict, watch,
 }
 import ../rules/samples { drain, fill, open_box, shut_box }
 
@@ -38,14 +39,38 @@ test "each step says whether it was undone, blocked, out of turn or missing" {
   ]
   expect tab.texts(css(".steps .blocked b")) == ["Put the candle in the box"]
   expect tab.texts(css(".steps .missing b")) == ["Unwind the wool"]
-  expect tab.texts(css(".key li")) == ["2 undone", "1 blocked", "1 out of turn", "1 missing"]
+  expect tab.texts(css(".key li"))
+    == ["2 undone", "1 blocked", "1 out of turn", "0 spoiled", "1 missing"]
+}
+
+// All three of Pip's steps are here in order, but the shoe has been slipped into the box.
+fn spoiled() -> BrowserTab {
+  tab = open_game("/?day=monday&seed=1")
+  _ = watch(tab)
+  for spell in [:take_out(:cup, :box), :put_in(:shoe, :box), shut_box, unwind.opposite()] {
+    choose(tab, spell)
+  }
+
+  cast(tab)
+  tab
+}
+
+test "a step that shuts a mess in is called spoiled, and its order isn't blamed" {
+  tab = spoiled()
+  expect tab.texts(css(".steps .spoiled .note"))
+    == ["Shut the box Your step 3 was in order, but an earlier mess spoiled it."]
+  expect tab.texts(css(".extras li")) == ["Put the shoe in the box Your step 2 made a new mess."]
+  expect tab.texts(css(".key li"))
+    == ["2 undone", "0 blocked", "0 out of turn", "1 spoiled", "0 missing"]
+  expect tab.attribute(css(".steps .spoiled .knot .glyph"), "d")
+    == tab.attribute(css(".key .spoiled .glyph"), "d")
 }
 
 test "each knot has the same sign as its entry in the key" {
   tab = muddled()
   knots = List.filled_by(5, row => tab.attribute(in_row(row + 1, ".knot .glyph"), "d"))
-  key = List.filled_by(4, at => tab.attribute(css(".key li:nth-child({at + 1}) .glyph"), "d"))
-  expect knots == [key[0], key[0], key[1], key[2], key[3]] and Set.of(key).size == 4
+  key = List.filled_by(5, at => tab.attribute(css(".key li:nth-child({at + 1}) .glyph"), "d"))
+  expect knots == [key[0], key[0], key[1], key[2], key[4]] and Set.of(key).size == 5
 }
 
 test "spells that the afternoon didn't call for are listed apart" {
@@ -70,7 +95,8 @@ test "two steps that cancel out are told apart from a mess, each under its own n
     4,
     at => tab.attribute(css(".extras li:nth-child({at + 1}) .replay"), "aria-label") else "",
   ) == ["Replay step 2", "Replay step 3", "Replay step 4", "Replay step 5"]
-  expect tab.texts(css(".key li")) == ["2 undone", "0 blocked", "0 out of turn", "3 missing"]
+  expect tab.texts(css(".key li"))
+    == ["2 undone", "0 blocked", "0 out of turn", "0 spoiled", "3 missing"]
 }
 
 test "a step that came too soon is out of turn, even if it was taken back" {

@@ -29,7 +29,7 @@ pub view Help(on.close) {
       </Rule>
     </ul>
     <p>
-      "A spell that can't be cast changes nothing, and Pip goes on to the next. One that's cast out of turn works, but undoes nothing, because another step had to come first."
+      "A spell that can't be cast changes nothing, and Pip goes on to the next. One that's cast out of turn works, but undoes nothing, because another step had to come first. Nor does one that's spoiled by a new mess, such as shutting a box with the wrong thing in it."
     </p>
     <p>"Any win earns a star. A first try earns two, or three if it wastes no spell."</p>
     <footer><button class="primary" on.click={on.close()}>"Got it"</button></footer>
