@@ -31,3 +31,48 @@ test "the mess that lost a long plan can be seen without scrolling" {
   expect tab.texts(css(".extras li")) == ["Fill the cup Your step 13 made a new mess."]
   expect is_in_sight(tab, ".extras li", ".diagram")
 }
+
+// These are ways to lose with few faults or many, in the steps or after them.
+fn losing_plans() -> List<List<Spell>> {
+  good = perfect_plan()
+  [good[1..], good[..11], good[..1], good.reversed(), good + [:turn(:shoe, false)]]
+}
+
+test "however a plan loses, the diagram opens with its first fault in sight" {
+  set_time_limit(120s)
+  tab = plan_for_sunday(losing_plans()[each(0..5)])
+  tab.resize(1366, 625)
+  cast(tab)
+  fault = ".steps li:not(.undone), .extras .blocked"
+  expect is_in_sight(tab, fault, ".diagram")
+  expect not tab.bounding_boxes(css(fault))[0].overlaps(tab.bounding_box(css(".spools")))
+}
+
+// Looks twice or more at each of the spells that are acted out, for as long as there's a row for
+// it.
+fn expect_to_follow(tab: BrowserTab, row: Str, list: Str, spells: Int) {
+  var seen = Set<List<Text>>()
+  while tab.count(css(row)) > 0 {
+    _ = seen.add(tab.texts(css(row)))
+    expect is_in_sight(tab, row, list) and tab.bounding_box(css(".theater")).y >= 0.0
+    wait(700ms)
+  }
+
+  expect seen.size == spells
+}
+
+test "the spell that's being acted out stays in sight in every list, and so does the room" {
+  set_time_limit(120s)
+  (width, height) = each((1024, 500), (360, 640))
+  tab = open_game(sunday_afternoon)
+  tab.resize(width, height)
+  tab.click("Watch the afternoon")
+  expect_to_follow(tab, ".ink li:has(b)", ".scroll", 12)
+
+  for spell in perfect_plan() + [:turn(:cup, true)] { choose(tab, spell) }
+  tab.click("Cast the plan")
+  expect_to_follow(tab, ".line[aria-current]", ".lines", 13)
+
+  tab.click("Show me how")
+  expect_to_follow(tab, ".steps [aria-current]", ".diagram", 12)
+}
