@@ -7,6 +7,7 @@ import ../rules/words { describe, explain }
 import ../scene/picture { Portrait }
 import ../state/acting
 import ../state/game
+import ./sight { KeepInSight }
 
 table color(thing: Thing) -> Literal {
   :shoe     => "#d9503f"
@@ -27,6 +28,8 @@ table glyph(mark: Mark) -> Str {
   :spoiled  => "M-5 1.5 C-2.5 -6.5 2.5 6.5 5 -1.5"
   :missing  => "M-3 -2.5 C-3 -7 4 -6.5 3 -2.5 C2.5 -0.5 0 -0.8 0 1.5 M0 5 V5.2"
 }
+
+const first_fault = ".steps li:not(.undone), .extras .blocked"
 
 pub view Diagram(review: Review) {
   threads = review.threads()
@@ -52,6 +55,8 @@ pub view Diagram(review: Review) {
     </ol>
     if not review.extras.is_empty() { <Extras casts={review.extras}/> }
   </div>
+  // The steps that went right come first, so they can fill the box and hide those that didn't.
+  <KeepInSight row={if acting.cue is none { first_fault } else { ".steps [aria-current]" }} cue={acting.cue}/>
 }
 
 view Key(review: Review) {

@@ -7,6 +7,7 @@ import ../rules/words { describe, explain }
 import ../scene/picture { SpellPicture }
 import ../state/acting
 import ../state/game
+import ./sight { KeepInSight }
 import ./watching { Progress }
 
 // Adds a step, and scrolls a long plan down to it.
@@ -105,4 +106,5 @@ pub view PlanInProgress(round: Round) {
       </li>
     }
   </ol>
+  <KeepInSight row=".lines [aria-current]" cue={acting.cue}/>
 }

@@ -6,6 +6,7 @@ import ../scene/picture { SpellPicture }
 import ../state/acting
 import ../state/game
 import ../state/stage
+import ./sight { KeepInSight }
 
 pub view ReadyControls(round: Round) {
   <div class="prompt">
@@ -49,7 +50,7 @@ pub view VanishingInk(round: Round) {
   </hgroup>
   <ol class="ink">
     for at, spell in round.afternoon.spells() key at {
-      <li>
+      <li aria-current={if acting.cue == at { "step" } else { none }}>
         <span class="number-tag">{at + 1}</span>
         if acting.cue == at {
           <SpellPicture spell={spell}/>
@@ -60,4 +61,5 @@ pub view VanishingInk(round: Round) {
       </li>
     }
   </ol>
+  <KeepInSight row=".ink [aria-current]" cue={acting.cue}/>
 }
