@@ -1,5 +1,6 @@
-import test_tabs { css }
-import ../player { plan_for_candle, snuff, unwind }
+import test_tabs { BrowserTab, css, role, wait }
+import ../player { candle_afternoon, caption, choose, open_game, plan_for_candle, snuff, unwind }
+import ../rules/round { Phase }
 
 with test_tabs
 
@@ -7,4 +8,45 @@ test "one stray click on the week doesn't throw a plan away" {
   tab = plan_for_candle([snuff, unwind])
   tab.click("The week")
   expect tab.texts(css(".line .words")) == ["Snuff the candle", "Unwind the wool"]
+}
+
+// A round that's in any phase, or is being mended.
+type Stop = at(Phase) | mending
+
+fn play_until(stop: Stop) -> BrowserTab {
+  tab = open_game(candle_afternoon)
+  if stop == :at(:ready) { return tab }
+  tab.click("Watch the afternoon")
+  if stop == :at(:watching) { return tab }
+  wait(20s)
+  choose(tab, snuff)
+  if stop == :at(:planning) { return tab }
+  tab.click("Cast the plan")
+  if stop == :at(:casting) { return tab }
+  tab.click("Skip to the end")
+  if stop == :mending { tab.click("Mend the plan") }
+  tab
+}
+
+test "every way out asks first, from the first spell until the verdict, and only then" {
+  (stop, should_ask) = each(
+    (Stop.at(:ready), false),
+    (Stop.at(:watching), true),
+    (Stop.at(:planning), true),
+    (Stop.at(:casting), true),
+    (Stop.at(:reviewing), false),
+    (Stop.mending, true),
+  )
+  tab = play_until(stop)
+  tab.click("The week")
+  expect tab.is_visible("Give up this afternoon?") == should_ask
+  expect tab.is_visible("Play Monday") != should_ask
+
+  reloaded = play_until(stop)
+  reloaded.reload()
+  expect reloaded.browser_messages().has("Leave site?") == should_ask
+
+  replaced = play_until(stop)
+  replaced.visit("/?day=monday&seed=1")
+  expect replaced.browser_messages().has("Leave site?") == should_ask
 }
