@@ -1,5 +1,6 @@
 import icons { Icon }
 import site
+import widgets/dialog
 import widgets/toasts
 import ./rules/round { Round }
 import ./state/acting
@@ -30,6 +31,7 @@ view Page() {
       <div class="controls" tabindex="-1"><Controls/></div>
       <div class="scroll light" tabindex="-1"><Scroll/></div>
     </main>
+    <dialog.ConfirmDialog/>
     <toasts.ToastList/>
   </div>
 }
@@ -40,7 +42,7 @@ view Header() {
   <header>
     <h1>"Undo the Afternoon"</h1>
     if game.round is not none {
-      <button class="ghost" aria-label="The week" on.click={game.go_home()}>
+      <button class="ghost" aria-label="The week" on.click={game.leave()}>
         <Icon name={icons.calendar_days}/>
         <span class="wide-only">"The week"</span>
       </button>

@@ -1,6 +1,7 @@
 // What the player is doing, and what each of their choices sets going.
 import router
 import extra/sortable
+import widgets/dialog
 import ../rules/room { Room }
 import ../rules/round { Phase, Round }
 import ../rules/things { Spell, Thing }
@@ -23,6 +24,9 @@ pub var selected = Thing.shoe
 
 pub live things: List<Thing> = @round?.day.things() else Thing.all
 
+// From the first spell until the verdict, leaving loses something that can't be had again.
+live is_under_way = @round?.phase is some(:watching | :planning | :casting)
+
 pub fn select(thing: Thing) { @selected = thing }
 
 // A link can name an afternoon. It's then taken out of the address, so a reload doesn't replay it.
@@ -34,7 +38,33 @@ task follow_link {
   router.replace("?")
 }
 
-pub fn go_home() {
+const leaving_question = "Give up this afternoon?"
+
+task ask_before_closing {
+  run while @is_under_way
+
+  await router.ask_before_leaving(leaving_question)
+}
+
+pub action leave() {
+  skip if running
+
+  if @is_under_way {
+    pause()
+    is_sure = await dialog.confirm(
+      leaving_question,
+      detail: "You can't come back to it, or to your plan.",
+      accept: "Give it up",
+      decline: "Keep playing",
+      is_destructive: true,
+    )
+    if not is_sure { return }
+  }
+
+  go_home()
+}
+
+fn go_home() {
   @round = none
   settle()
 }

@@ -61,6 +61,7 @@ test "a plan that's left while it's being cast earns nothing" {
   tab.click("Cast the plan")
   wait(2s)
   tab.click("The week")
+  tab.click("Give it up")
   wait(15s)
   expect tab.is_visible("0 of 21 stars")
 }

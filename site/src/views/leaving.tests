@@ -1,13 +1,40 @@
-import test_tabs { BrowserTab, css, role, wait }
-import ../player { candle_afternoon, caption, choose, open_game, plan_for_candle, snuff, unwind }
+import test_tabs { BrowserTab, css, wait }
+import ../player {
+  candle_afternoon, candle_in, caption, choose, open_game, plan_for_candle, snuff, unwind,
+}
 import ../rules/round { Phase }
+import ../rules/samples { open_box, shut_box }
 
 with test_tabs
 
 test "one stray click on the week doesn't throw a plan away" {
   tab = plan_for_candle([snuff, unwind])
   tab.click("The week")
+  tab.click("Keep playing")
   expect tab.texts(css(".line .words")) == ["Snuff the candle", "Unwind the wool"]
+}
+
+test "no spell goes by while the question is up" {
+  tab = open_game(candle_afternoon)
+  tab.click("Watch the afternoon")
+  wait(1s)
+  tab.click("The week")
+  wait(30s)
+  tab.press("escape")
+  expect caption(tab) == "Wind the wool."
+  tab.click("Go on")
+  wait(3s)
+  expect caption(tab) == "Open the box."
+}
+
+test "a plan that wins while the question is up keeps its stars, whatever the answer" {
+  tab = plan_for_candle([unwind, open_box, snuff, candle_in, shut_box])
+  tab.click("Cast the plan")
+  tab.click("The week")
+  wait(15s)
+  tab.click(each("Give it up", "Keep playing"))
+  tab.reload()
+  expect tab.is_visible("3 of 21 stars")
 }
 
 // A round that's in any phase, or is being mended.

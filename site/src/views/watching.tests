@@ -66,6 +66,7 @@ test "leaving an afternoon stops it, and the next one starts afresh" {
   wait(4s)
   tab.click("Pause")
   tab.click("The week")
+  tab.click("Give it up")
   tab.click("Tuesday, 4 spells, 0 of 3 stars")
   wait(20s)
   expect caption(tab) == "Noon on Tuesday. This is how the room has to end up."
