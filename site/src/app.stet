@@ -20,6 +20,11 @@ const config = site.Config { base: "./" }
 // Stars are only saved at the end of a cast.
 claim before saved.record(_, _) { Round.move_on(from: :casting) returned true }
 
+// They're the stars that a round has earned, and are saved under that round's day.
+claim before saved.record(day, stars) {
+  any Round.stars(round) returned earned { round.day == day and earned == stars }
+}
+
 // The afternoon is only acted out as a round leaves its first phase, which it never comes back to.
 claim before acting.perform_afternoon(_) { Round.move_on(from: :ready) returned true }
 

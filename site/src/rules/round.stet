@@ -104,7 +104,12 @@ pub fn Round.attempt(self) -> Timeline {
   @afternoon.attempt(@plan())
 }
 
-pub fn Round.review(self) -> Review { review(@afternoon, @attempt()) }
+// A review gives the answer away, so there's none to be had until a try has been counted.
+pub fn Round.review(self) -> Review {
+  proved require @phase == :reviewing
+
+  review(@afternoon, @attempt())
+}
 
 pub fn Round.is_won(self) -> Bool {
   claim result == (@attempt().end() == @afternoon.noon())

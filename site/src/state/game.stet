@@ -181,6 +181,7 @@ pub action demonstrate() {
   restart if running
 
   current = @round else return
+  if current.phase != :reviewing { panic("the answer is only shown with a verdict") }
   replay.stop()
   bring_room_into_view()
   solution = current.review().solution()

@@ -55,8 +55,12 @@ pub view Diagram(review: Review) {
     </ol>
     if not review.extras.is_empty() { <Extras casts={review.extras}/> }
   </div>
+
   // The steps that went right come first, so they can fill the box and hide those that didn't.
-  <KeepInSight row={if acting.cue is none { first_fault } else { ".steps [aria-current]" }} cue={acting.cue}/>
+  <KeepInSight
+    row={if acting.cue is none { first_fault } else { ".steps [aria-current]" }}
+    cue={acting.cue}
+  />
 }
 
 view Key(review: Review) {
