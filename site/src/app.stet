@@ -6,6 +6,7 @@ import ./rules/round { Round }
 import ./state/acting
 import ./state/game
 import ./state/saved
+import ./state/sound { BrowserSpeaker, Speaker }
 import ./views/diagram { Diagram }
 import ./views/help { Help }
 import ./views/home { Home }
@@ -16,6 +17,8 @@ import ./views/verdict { Verdict }
 import ./views/watching { ReadyControls, VanishingInk, WatchingControls }
 
 const config = site.Config { base: "./" }
+
+with Speaker = BrowserSpeaker {}
 
 // Stars are only saved at the end of a cast.
 claim before saved.record(_, _) { Round.move_on(from: :casting) returned true }

@@ -9,8 +9,22 @@ const seconds_to_fade = 0.9
 // A browser allows sound only after a click or a key press, so this is made for the first note.
 var audio: AudioContext? = none
 
+// It's a port so that a test can listen.
+pub port Speaker {
+  play(tune: List<Int>)
+}
+
+pub data BrowserSpeaker {}
+
+pub BrowserSpeaker is Speaker {
+  fn play(self, tune: List<Int>) { ring(tune) }
+}
+
 pub fn play(tune: [Int]) {
-  if not saved.has_sound { return }
+  if saved.has_sound { Speaker.play(tune) }
+}
+
+fn ring(tune: [Int]) {
   if @audio is none and window.supports("AudioContext") { @audio = AudioContext() }
   context = @audio else return
   for i, note in tune {
