@@ -14,7 +14,9 @@ const burst_sparks = 12
 // The thing itself if it can be seen, or else the container that hides it.
 fn outermost_seen(thing: Thing, room: Room) -> Thing {
   var seen = thing
-  while not room.is_in_sight(seen) { seen = room.holder(seen) else break }
+  while not room.is_in_sight(seen) {
+    seen = room.holder(seen) else panic("only a container can hide a thing")
+  }
   seen
 }
 

@@ -38,7 +38,8 @@ pub view Plan(round: Round) {
         on.move={game.reorder(value)}
       >
         view row(line) {
-          at = round.lines.find_where(other => other.id == line.id) else 0
+          at = round.lines.find_where(other => other.id == line.id)
+            else panic("a row is a line of the plan")
           <div class="line">
             <Words at={at} spell={line.spell}/>
             <button
