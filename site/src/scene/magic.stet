@@ -17,6 +17,7 @@ fn outermost_seen(thing: Thing, room: Room) -> Thing {
   while not room.is_in_sight(seen) {
     seen = room.holder(seen) else panic("only a container can hide a thing")
   }
+
   seen
 }
 
