@@ -38,6 +38,12 @@ pub fn Afternoon.add(edit self, spell: Spell) {
   @timeline.add(spell)
 }
 
+pub fn Afternoon.remove_last(edit self) {
+  proved require not @spells().is_empty()
+
+  @timeline.remove_last()
+}
+
 // The position of the earlier spell that this one takes back. That's its opposite, provided that no
 // spell since has touched the same things.
 pub fn cancelled_by(spell: Spell, earlier: [Spell]) -> Int? {

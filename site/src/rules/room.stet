@@ -30,6 +30,11 @@ pub type Room { states: [State; 9] }
 // A room in which everything is off, and nothing is put away.
 pub fn Room.new() -> Room { Room { states: [State {}; 9] } }
 
+// The room as the first screen has it, which is also where a maker begins.
+pub fn practice_room() -> Room {
+  Room().after(:turn(:box, true)).after(:turn(:cup, true)).after(:turn(:umbrella, true))
+}
+
 pub fn Room.state(self, thing: Thing) -> State { @states[Int(thing)] }
 
 pub fn Room.is_on(self, thing: Thing) -> Bool { @state(thing).is_on }

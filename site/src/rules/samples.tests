@@ -1,6 +1,8 @@
 // Afternoons that are written by hand, and a slow search, for other tests to share.
+import random
 import ./afternoon { Afternoon }
-import ./room { Room }
+import ./draft { Draft }
+import ./room { Room, practice_room }
 import ./things { Spell, Thing, spells_for }
 
 pub const tie = Spell.turn(:shoe, true)
@@ -20,6 +22,66 @@ pub fn afternoon_of(spells: [Spell]) -> Afternoon {
 
 // The shoe ends up tied and shut in the box. The cup has nothing to do with either.
 pub fn shoe_and_cup() -> Afternoon { afternoon_of([tie, open_box, fill, shoe_in, shut_box]) }
+
+pub const light = Spell.turn(:candle, true)
+
+// What a maker chooses before starting the clock, and after.
+pub data Recipe { arranging: List<Spell> = [], spells: List<Spell> }
+
+pub const boxed_shoe = Recipe { spells: [tie, shoe_in, shut_box, light] }
+
+pub const hidden_cat = Recipe {
+  arranging: [light, light.opposite(), :put_in(:cat, :box), shut_box],
+  spells: [open_box, :take_out(:cat, :box), :turn(:cat, true)],
+}
+
+// The umbrella is unpacked from all three containers, and the cup is packed in its place.
+pub const all_the_mischief = Recipe {
+  arranging: [
+    :turn(:umbrella, false), :put_in(:umbrella, :box), shut_box,
+    :turn(:basket, true), :put_in(:box, :basket), :turn(:basket, false),
+    :turn(:trunk, true), :put_in(:basket, :trunk), :turn(:trunk, false),
+  ],
+  spells: [
+    :turn(:trunk, true),
+    :take_out(:basket, :trunk),
+    :turn(:basket, true),
+    :take_out(:box, :basket),
+    open_box,
+    :take_out(:umbrella, :box),
+    :turn(:umbrella, true),
+    drain,
+    :put_in(:cup, :box),
+    shut_box,
+    :put_in(:box, :basket),
+    :turn(:basket, false),
+    :put_in(:basket, :trunk),
+    :turn(:trunk, false),
+    tie,
+    :turn(:wool, true),
+    light,
+    :turn(:cat, true),
+  ],
+}
+
+pub fn draft_of(recipe: Recipe) -> Draft {
+  var draft = Draft(practice_room())
+  for spell in recipe.arranging { expect draft.choose(spell) is none }
+  draft.start_clock()
+  for spell in recipe.spells { expect draft.choose(spell) is none }
+  draft
+}
+
+pub const every_spell: List<Spell> = Thing.all.flat_map(thing => spells_for(thing, Thing.all))
+
+// A maker arranges noon at random, and then casts spells at random until none is left.
+pub fn finished_draft(seed: u32) -> Draft {
+  var rng = random.new(seed), draft = Draft(practice_room())
+  for _ in 0..300 { _ = draft.choose(every_spell[rng.below(every_spell.size)]) }
+  draft.start_clock()
+  while draft.has_mischief_left() { _ = draft.choose(every_spell[rng.below(every_spell.size)]) }
+  draft
+}
 
 // This searches outward from both ends, and knows nothing of how spells depend on each other.
 pub fn fewest_spells(from: Room, to: Room, things: [Thing]) -> Int {

@@ -22,6 +22,13 @@ pub fn Timeline.add(edit self, spell: Spell) {
   @spells.push(spell)
 }
 
+pub fn Timeline.remove_last(edit self) {
+  proved require not @spells.is_empty()
+
+  _ = @rooms.pop()
+  _ = @spells.pop()
+}
+
 pub fn Timeline.start(self) -> Room { @rooms[0] }
 
 pub fn Timeline.end(self) -> Room { @rooms[@spells.size] }

@@ -2,10 +2,9 @@
 import router
 import extra/sortable
 import widgets/dialog
-import ../rules/room { Room }
+import ../rules/room { practice_room }
 import ../rules/round { Phase, Round }
 import ../rules/things { Spell, Thing }
-import ../rules/timeline { play }
 import ../rules/tunes { winning_tune }
 import ../rules/week { Day }
 import ./acting
@@ -95,10 +94,6 @@ fn settle() {
     :planning | :casting => acting.show_end(afternoon, afternoon.attempt([]))
     :reviewing => acting.show_end(afternoon, current.attempt())
   }
-}
-
-fn practice_room() -> Room {
-  play(Room(), [:turn(:box, true), :turn(:cup, true), :turn(:umbrella, true)]).end()
 }
 
 // Ends the phase `from`, if the round is still there, and starts the next.
