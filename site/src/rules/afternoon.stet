@@ -19,6 +19,17 @@ pub type Afternoon { pub readonly timeline: Timeline }
 
 pub fn Afternoon.new(noon: Room) -> Afternoon { Afternoon { timeline: Timeline(noon) } }
 
+// Returns none if a spell is blocked, or takes back an earlier one.
+pub fn Afternoon.of(noon: Room, spells: [Spell]) -> Afternoon? {
+  var afternoon = Afternoon(noon)
+  for spell in spells {
+    if not afternoon.accepts(spell) { return none }
+    afternoon.add(spell)
+  }
+
+  afternoon
+}
+
 pub fn Afternoon.spells(self) -> [Spell] { @timeline.spells }
 
 pub fn Afternoon.noon(self) -> Room { @timeline.start() }

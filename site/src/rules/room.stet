@@ -30,6 +30,19 @@ pub type Room { states: [State; 9] }
 // A room in which everything is off, and nothing is put away.
 pub fn Room.new() -> Room { Room { states: [State {}; 9] } }
 
+// Returns none unless things could have been put away like this.
+pub fn Room.of(states: [State; 9]) -> Room? {
+  is_sound = Thing.all.all(thing => {
+    state = states[Int(thing)]
+    holder = state.holder else return true
+    thing.fits_in(holder)
+      and (thing.packs_while_on or not state.is_on)
+      and Thing.all.all(other => other == thing or states[Int(other)].holder != holder)
+  })
+
+  if is_sound { Room { states } } else { none }
+}
+
 // The room as the first screen has it, which is also where a maker begins.
 pub fn practice_room() -> Room {
   Room().after(:turn(:box, true)).after(:turn(:cup, true)).after(:turn(:umbrella, true))

@@ -64,6 +64,11 @@ pub const all_the_mischief = Recipe {
   ],
 }
 
+// These were worked out by hand, from the layout at the top of code.stet.
+pub const boxed_shoe_code = "0400101010000631301169"
+pub const hidden_cat_code = "03001012000655121229"
+pub const mischief_code = "18001020460877664422667780135161412103050701111086"
+
 pub fn draft_of(recipe: Recipe) -> Draft {
   var draft = Draft(practice_room())
   for spell in recipe.arranging { expect draft.choose(spell) is none }
