@@ -23,9 +23,12 @@ with Speaker = BrowserSpeaker {}
 // Stars are only saved at the end of a cast.
 claim before saved.record(_, _) { Round.move_on(from: :casting) returned true }
 
-// They're the stars that a round has earned, and are saved under that round's day.
+// They're the stars that a round has earned, and are saved under that round's day. So a friend's
+// afternoon never changes them.
 claim before saved.record(day, stars) {
-  any Round.stars(round) returned earned { round.day == day and earned == stars }
+  any Round.stars(round) returned earned {
+    round.author is :pip(played, _) and played == day and earned == stars
+  }
 }
 
 // The afternoon is only acted out as a round leaves its first phase, which it never comes back to.

@@ -52,8 +52,10 @@ pub const snuff = Spell.turn(:candle, false)
 pub const candle_in = Spell.put_in(:candle, :box)
 
 // Watches the candle's afternoon, and writes this plan for it.
-pub fn plan_for_candle(plan: [Spell]) -> BrowserTab {
-  tab = open_game(candle_afternoon)
+pub fn plan_for_candle(plan: [Spell]) -> BrowserTab { plan_for(candle_afternoon, plan) }
+
+pub fn plan_for(address: Str, plan: [Spell]) -> BrowserTab {
+  tab = open_game(address)
   _ = watch(tab)
   for spell in plan { choose(tab, spell) }
   tab
@@ -65,3 +67,5 @@ pub fn cast(tab: BrowserTab) {
 }
 
 pub fn verdict(tab: BrowserTab) -> Text { tab.texts(css(".verdict h2")).join("") }
+
+pub fn stars_won(tab: BrowserTab) -> Text? { tab.attribute(css(".verdict .stars"), "aria-label") }

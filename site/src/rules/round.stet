@@ -1,5 +1,6 @@
 // One afternoon being played, from the first look at the room to the verdict.
 import ./afternoon { Afternoon }
+import ./code { can_be_shared }
 import ./generator { generate }
 import ./review { Review, review }
 import ./things { Spell, Thing }
@@ -23,16 +24,21 @@ pub data Line { key id: Int, spell: Spell }
 
 pub type Stars = Int where 0 <= it <= 3
 
+// Who made the afternoon.
+pub type Author = pip(day: Day, seed: u32) | friend
+
 pub type Round {
-  pub readonly day: Day,
-  pub readonly seed: u32,
+  pub readonly author: Author,
   pub readonly afternoon: Afternoon,
   pub readonly phase: Phase = :ready,
   pub readonly lines: List<Line> = [],
   pub readonly tries: Int = 0,
   next_id: Int = 0,
 }
-  claim @afternoon.timeline.spells.size == @day.spell_count
+  claim match @author {
+    :pip(day, _) => @afternoon.timeline.spells.size == day.spell_count
+    :friend => @afternoon.timeline.spells.size >= 3
+  }
   // No try is counted before the afternoon has been watched, and none is judged without counting.
   claim match @phase {
     :ready | :watching => @tries == 0 and @lines.is_empty()
@@ -43,10 +49,24 @@ pub type Round {
   claim @lines.all_distinct(line => line.id) and every line in @lines { line.id < @next_id }
 
 pub fn Round.new(day: Day, seed: u32) -> Round {
-  claim result.day == day and result.seed == seed and result.phase == :ready
+  claim result.author == :pip(day, seed) and result.phase == :ready
 
-  Round { day, seed, afternoon: generate(day, seed) }
+  Round { author: :pip(day, seed), afternoon: generate(day, seed) }
 }
+
+pub fn Round.from_friend(afternoon: Afternoon) -> Round {
+  proved require can_be_shared(afternoon)
+  claim result.author == :friend and result.afternoon == afternoon and result.phase == :ready
+
+  Round { author: :friend, afternoon }
+}
+
+// A friend's afternoon is no part of the week, so it has no day.
+pub fn Round.day(self) -> Day? {
+  if @author is :pip(day, _) { day } else { none }
+}
+
+pub fn Round.spell_count(self) -> Int { @afternoon.spells().size }
 
 // Moves on if the round is still at `from`, so a button that's pressed twice only counts once.
 pub fn Round.move_on(edit self, from: Phase) -> Bool {
@@ -138,5 +158,5 @@ pub fn Round.stars(self) -> Stars {
 
   if not @is_won() { return 0 }
   if @tries > 1 { return 1 }
-  if @lines.size > @day.spell_count { 2 } else { 3 }
+  if @lines.size > @spell_count() { 2 } else { 3 }
 }

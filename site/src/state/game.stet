@@ -2,6 +2,7 @@
 import router
 import extra/sortable
 import widgets/dialog
+import ../rules/code { decode }
 import ../rules/room { practice_room }
 import ../rules/round { Phase, Round }
 import ../rules/things { Spell, Thing }
@@ -18,10 +19,13 @@ const lingering = 2s
 // It's none while the player is practicing.
 pub var round: Round? = none
 
+// It stays true until the player starts something.
+pub var is_link_damaged = false
+
 // The thing whose page of the spellbook is open.
 pub var selected = Thing.shoe
 
-pub live things: List<Thing> = @round?.day.things() else Thing.all
+pub live things: List<Thing> = @round?.day()?.things() else Thing.all
 
 // From the first spell until the verdict, leaving loses something that can't be had again.
 live is_under_way = @round?.phase is some(:watching | :planning | :casting)
@@ -31,9 +35,19 @@ pub fn select(thing: Thing) { @selected = thing }
 // A link can name an afternoon. It's then taken out of the address, so a reload doesn't replay it.
 task follow_link {
   go_home()
+  if router.query("made") is some(code) {
+    if decode(code) is some(afternoon) {
+      open(Round.from_friend(afternoon))
+    } else {
+      @is_link_damaged = true
+    }
+
+    return router.replace("?")
+  }
+
   day = Day.from_name(router.query("day") else "") else return
   seed = u32.of((router.query("seed") else "").to_int() else -1) else return
-  open(day, seed)
+  open(Round(day, seed))
   router.replace("?")
 }
 
@@ -68,10 +82,11 @@ fn go_home() {
   settle()
 }
 
-pub fn start(day: Day) { open(day, u32(Random.below(1_000_000))) }
+pub fn start(day: Day) { open(Round(day, u32(Random.below(1_000_000)))) }
 
-fn open(day: Day, seed: u32) {
-  @round = Round(day, seed)
+fn open(fresh: Round) {
+  @round = fresh
+  @is_link_damaged = false
   @selected = :shoe
   settle()
   Window.scroll("html", 0, 0)
@@ -109,7 +124,7 @@ pub fn move_on(from: Phase) {
 fn reward() {
   current = @round else return
   if not current.is_won() { return }
-  saved.record(current.day, current.stars())
+  if current.day() is some(day) { saved.record(day, current.stars()) }
   sound.play(winning_tune)
 }
 

@@ -9,6 +9,11 @@ pub view Home() {
   suggestion = saved.scores.suggestion()
 
   <section class="intro">
+    if game.is_link_damaged {
+      <p class="alert danger" role="alert">
+        "This link is damaged. Ask your friend to send it again."
+      </p>
+    }
     <h2>"Pip has been at the wand again."</h2>
     <p>
       "Watch the apprentice's spells "

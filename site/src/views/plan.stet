@@ -22,7 +22,7 @@ pub action write_down(spell: Spell) {
 pub view Plan(round: Round) {
   <hgroup>
     <h2>"Your plan"</h2>
-    <p>"Pip cast {round.day.spell_count} spells. You've written {round.lines.size}."</p>
+    <p>"Pip cast {round.spell_count()} spells. You've written {round.lines.size}."</p>
   </hgroup>
   <div class="lines" id="lines">
     if round.lines.is_empty() {

@@ -2,17 +2,24 @@
 import browser
 import icons { Icon }
 import widgets/toasts
-import ../rules/round { Round }
+import ../rules/afternoon { Afternoon }
+import ../rules/code { encode }
+import ../rules/round { Author, Round }
 
 pub view ShareButton(round: Round) {
-  <button on.click={await copy_link(round)}>
+  <button on.click={await copy_link(round.author, round.afternoon)}>
     <Icon name={icons.link}/>
     "Dare a friend"
   </button>
 }
 
-fn copy_link(round: Round) {
-  link = "{window.location.origin}{window.location.pathname}?day={round.day.name}&seed={round.seed}"
+fn copy_link(author: Author, afternoon: Afternoon) {
+  query = match author {
+    :pip(day, seed) => "day={day.name}&seed={seed}"
+    :friend => "made={encode(afternoon)}"
+  }
+
+  link = "{window.location.origin}{window.location.pathname}?{query}"
   if await Clipboard.write(link) {
     toasts.show("Copied a link to this very afternoon.", kind: :success)
   } else {

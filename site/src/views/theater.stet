@@ -39,7 +39,7 @@ fn mood() -> Mood {
 fn stillness() -> Text {
   round = game.round else return "This room is for practice. Pick a thing, and try a spell on it."
   match round.phase {
-    :ready => "Noon on {round.day.title}. This is how the room has to end up."
+    :ready => "Noon on {round.day()?.title else "a friend's afternoon"}. This is how the room has to end up."
     :reviewing if round.is_won() => "Noon again, and everything is exactly as it was."
     :reviewing => "This is the room as your plan leaves it."
     else => {

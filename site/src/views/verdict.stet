@@ -14,7 +14,7 @@ pub view Verdict(round: Round) {
 }
 
 fn praise(round: Round) -> Text {
-  wasted = round.lines.size - round.day.spell_count
+  wasted = round.lines.size - round.spell_count()
   match round.stars() {
     3 => "First try, and not a spell wasted."
     2 => "First try, with {wasted.with_noun("spell", "spells")} wasted."
@@ -29,14 +29,20 @@ view Won(round: Round) {
   </header>
   <p>{praise(round)}</p>
   <div class="row">
-    if round.day.next() is some(next) {
+    if round.day()?.next() is some(next) {
       <button class="gold" on.click={game.start(next)}>
         "On to {next.title}" <Icon name={icons.arrow_right}/>
       </button>
     }
-    <button on.click={game.start(round.day)}>"Another {round.day.title}"</button>
+    <AnotherButton round={round}/>
     <ShareButton round={round}/>
   </div>
+}
+
+view AnotherButton(round: Round) {
+  if round.day() is some(day) {
+    <button on.click={game.start(day)}>"Another {day.title}"</button>
+  }
 }
 
 pub view StarRow(stars: Int) {
@@ -58,7 +64,7 @@ view Lost(round: Round) {
       <Icon name={icons.pencil}/>"Mend the plan"
     </button>
     <button on.click={game.demonstrate()}><Icon name={icons.play}/>"Show me how"</button>
-    <button on.click={game.start(round.day)}>"Another {round.day.title}"</button>
+    <AnotherButton round={round}/>
     <ShareButton round={round}/>
   </div>
   <ul class="wrong">

@@ -10,7 +10,7 @@ import ./sight { KeepInSight }
 
 pub view ReadyControls(round: Round) {
   <div class="prompt">
-    <p>"Pip is about to cast {round.day.spell_count} spells, and you'll only see them once."</p>
+    <p>"Pip is about to cast {round.spell_count()} spells, and you'll only see them once."</p>
     <button class="gold grand" autofocus on.click={game.move_on(:ready)}>
       <Icon name={icons.eye}/>
       "Watch the afternoon"
@@ -19,7 +19,7 @@ pub view ReadyControls(round: Round) {
 }
 
 pub view WatchingControls(round: Round) {
-  <Progress count={round.day.spell_count}>
+  <Progress count={round.spell_count()}>
     <button autofocus on.click={stage.set_paused(not stage.is_paused)}>
       <Icon name={if stage.is_paused { icons.play } else { icons.pause }}/>
       if stage.is_paused { "Go on" } else { "Pause" }
@@ -45,7 +45,7 @@ pub view Progress(count: Int, children: view()) {
 // Each spell is written down as it's cast, and is gone by the time that the next one comes.
 pub view VanishingInk(round: Round) {
   <hgroup>
-    <h2>"{round.day.title} afternoon"</h2>
+    <h2>"{round.day()?.title else "A friend's"} afternoon"</h2>
     <p>"Pip writes each spell down. Sadly, it's vanishing ink."</p>
   </hgroup>
   <ol class="ink">
