@@ -5,11 +5,13 @@ import widgets/toasts
 import ./rules/round { Round }
 import ./state/acting
 import ./state/game
+import ./state/making
 import ./state/saved
 import ./state/sound { BrowserSpeaker, Speaker }
 import ./views/diagram { Diagram }
 import ./views/help { Help }
 import ./views/home { Home }
+import ./views/maker { Maker }
 import ./views/plan { CastingControls, Plan, PlanInProgress }
 import ./views/spellbook { Spellbook }
 import ./views/theater { Theater }
@@ -34,10 +36,12 @@ claim before saved.record(day, stars) {
 // The afternoon is only acted out as a round leaves its first phase, which it never comes back to.
 claim before acting.perform_afternoon(_) { Round.move_on(from: :ready) returned true }
 
+live is_at_home = game.round is none and making.draft is none
+
 view Page() {
   <div class="page dark">
     <Header/>
-    <main class.at-home={game.round is none}>
+    <main class.at-home={@is_at_home}>
       <Theater/>
       <div class="controls" tabindex="-1"><Controls/></div>
       <div class="scroll light" tabindex="-1"><Scroll/></div>
@@ -52,7 +56,7 @@ view Header() {
 
   <header>
     <h1>"Undo the Afternoon"</h1>
-    if game.round is not none {
+    if not @is_at_home {
       <button class="ghost" aria-label="The week" on.click={game.leave()}>
         <Icon name={icons.calendar_days}/>
         <span class="wide-only">"The week"</span>
@@ -91,6 +95,8 @@ view Controls() {
       :casting => <CastingControls round={round}/>
       :reviewing => <Verdict round={round}/>
     }
+  } else if making.draft is not none {
+    <Spellbook on.choose={making.choose(value)}/>
   } else {
     <Spellbook on.choose={game.practice(value)}/>
   }
@@ -105,6 +111,8 @@ view Scroll() {
       :casting => <PlanInProgress round={round}/>
       :reviewing => <Diagram review={round.review()}/>
     }
+  } else if making.draft is some(draft) {
+    <Maker draft={draft}/>
   } else {
     <Home/>
   }

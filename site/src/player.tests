@@ -1,5 +1,6 @@
 // What a player does and sees, for the page tests to share.
 import test_tabs { BrowserTab, css, open_tab, role, wait }
+import ./rules/samples { Recipe }
 import ./rules/things { Spell }
 import ./rules/words { describe }
 
@@ -69,3 +70,13 @@ pub fn cast(tab: BrowserTab) {
 pub fn verdict(tab: BrowserTab) -> Text { tab.texts(css(".verdict h2")).join("") }
 
 pub fn stars_won(tab: BrowserTab) -> Text? { tab.attribute(css(".verdict .stars"), "aria-label") }
+
+// No time passes between the spells, so each one cuts the last one short.
+pub fn make(recipe: Recipe) -> BrowserTab {
+  tab = open_game()
+  tab.click("Make an afternoon")
+  for spell in recipe.arranging { choose(tab, spell) }
+  tab.click("Start the clock")
+  for spell in recipe.spells { choose(tab, spell) }
+  tab
+}

@@ -1,5 +1,6 @@
 // Has the room act out a string of spells. The functions that perform wait until it's over.
 import ../rules/afternoon { Afternoon }
+import ../rules/draft { Draft }
 import ../rules/review { distances }
 import ../rules/room { Room }
 import ../rules/things { Spell }
@@ -8,6 +9,9 @@ import ./stage
 
 const dusk = 6.0
 const nightfall = 7.0
+
+// Nobody knows how long a draft will be, so its clock goes at the pace of the longest.
+const draft_spells_an_hour = 3.0
 
 // A spell that has to be remembered, or an obstacle that has to be read, is given longer.
 const watching_pace = 2.6s
@@ -31,6 +35,16 @@ pub fn show_noon(room: Room) {
   @cue = none
   stage.show(room, 0)
 }
+
+pub fn show_draft(draft: Draft) { stage.show(draft.room(), hour_of(draft)) }
+
+// Acts out the spell that a maker chose, which took their draft from `before` to `after`.
+pub fn perform_choice(spell: Spell, before: Draft, after: Draft) {
+  show_draft(before)
+  await stage.perform(spell, hour_of(after), casting_pace)
+}
+
+fn hour_of(draft: Draft) -> F64 { F64(draft.spells().size) / draft_spells_an_hour }
 
 pub fn perform_practice(spell: Spell) { await stage.perform(spell, 0, casting_pace) }
 

@@ -9,6 +9,7 @@ import ../rules/things { Spell, Thing }
 import ../rules/tunes { winning_tune }
 import ../rules/week { Day }
 import ./acting
+import ./making
 import ./saved
 import ./sound
 import ./stage
@@ -16,7 +17,7 @@ import ./stage
 // How long the room stays as a replay leaves it.
 const lingering = 2s
 
-// It's none while the player is practicing.
+// It's none while the player is practicing, or making an afternoon.
 pub var round: Round? = none
 
 // It stays true until the player starts something.
@@ -27,8 +28,9 @@ pub var selected = Thing.shoe
 
 pub live things: List<Thing> = @round?.day()?.things() else Thing.all
 
-// From the first spell until the verdict, leaving loses something that can't be had again.
-live is_under_way = @round?.phase is some(:watching | :planning | :casting)
+// From the first spell until the verdict, leaving loses something that can't be had again. So it
+// does while a maker's list has a spell.
+live is_under_way = @round?.phase is some(:watching | :planning | :casting) or making.has_spells
 
 pub fn select(thing: Thing) { @selected = thing }
 
@@ -66,7 +68,7 @@ pub action leave() {
     pause()
     is_sure = await dialog.confirm(
       leaving_question,
-      detail: "You can't come back to it, or to your plan.",
+      detail: "You can't come back to it, or to your {if making.has_spells { "list" } else { "plan" }}.",
       accept: "Give it up",
       decline: "Keep playing",
       is_destructive: true,
@@ -79,16 +81,28 @@ pub action leave() {
 
 fn go_home() {
   @round = none
+  making.end()
   settle()
+}
+
+pub fn make() {
+  go_home()
+  making.begin()
+  start_at_the_top()
 }
 
 pub fn start(day: Day) { open(Round(day, u32(Random.below(1_000_000)))) }
 
 fn open(fresh: Round) {
   @round = fresh
+  making.end()
+  settle()
+  start_at_the_top()
+}
+
+fn start_at_the_top() {
   @is_link_damaged = false
   @selected = :shoe
-  settle()
   Window.scroll("html", 0, 0)
 }
 

@@ -98,3 +98,18 @@ test "a damaged link gives the first screen and says so, even if it names a day 
   tab.click("The week")
   expect not tab.is_visible(damaged)
 }
+
+test "a friend's verdict offers making in place of another day, after a win or a loss" {
+  plan: List<Spell> = [snuff, open_box, shoe_out, untie]
+  (length, offers) = each((4, ""), (3, "Mend the plan, Show me how, "))
+  tab = plan_for(shoe_link, plan[..length])
+  cast(tab)
+  expect tab.texts(css(".verdict button")).join(", ") == "{offers}Make an afternoon, Dare a friend"
+
+  // A replay that's under way mustn't carry on in the maker's room.
+  tab.click("Replay step 1")
+  tab.click("Make an afternoon")
+  choose(tab, :turn(:cat, true))
+  wait(10s)
+  expect tab.is_visible("Start the clock") and room_seen(tab).contains("The cat is awake.")
+}

@@ -1,4 +1,5 @@
 .intro { display: grid; gap: 0.75rem }
+.intro :global(button) { min-height: 2.75rem }
 
 .week header { display: flex; align-items: baseline; justify-content: space-between; margin-block: 0.6rem 0.2rem }
 .week h3 { margin: 0; font: bold 1.1rem var(--font-heading) }

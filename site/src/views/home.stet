@@ -3,6 +3,7 @@ import icons { Icon }
 import ../rules/week { Day }
 import ../state/game
 import ../state/saved
+import ./maker { MakeButton }
 import ./verdict { StarRow }
 
 pub view Home() {
@@ -24,6 +25,7 @@ pub view Home() {
       <Icon name={icons.wand_sparkles}/>
       "Play {suggestion.title}"
     </button>
+    <MakeButton/>
   </section>
   <section class="week">
     <header>

@@ -1,9 +1,9 @@
 import test_tabs { BrowserTab, css, wait }
 import ../player {
-  candle_afternoon, candle_in, caption, choose, open_game, plan_for_candle, snuff, unwind,
+  candle_afternoon, candle_in, caption, choose, make, open_game, plan_for_candle, snuff, unwind,
 }
 import ../rules/round { Phase }
-import ../rules/samples { open_box, shut_box }
+import ../rules/samples { Recipe, open_box, shut_box, tie }
 
 with test_tabs
 
@@ -76,4 +76,38 @@ test "every way out asks first, from the first spell until the verdict, and only
   replaced = play_until(stop)
   replaced.visit("/?day=monday&seed=1")
   expect replaced.browser_messages().has("Leave site?") == should_ask
+}
+
+fn make_one_spell(is_kept: Bool) -> BrowserTab {
+  tab = make(Recipe { arranging: [shut_box], spells: [tie] })
+  if not is_kept { tab.click("Rub out the last spell") }
+  tab
+}
+
+test "every way out asks a maker first while the list has a spell, and only then" {
+  should_ask = each(true, false)
+  tab = make_one_spell(should_ask)
+  tab.click("The week")
+  expect tab.is_visible("Give up this afternoon?") == should_ask
+  expect tab.is_visible("Play Monday") != should_ask
+
+  reloaded = make_one_spell(should_ask)
+  reloaded.reload()
+  expect reloaded.browser_messages().has("Leave site?") == should_ask
+
+  replaced = make_one_spell(should_ask)
+  replaced.visit("/?day=monday&seed=1")
+  expect replaced.browser_messages().has("Leave site?") == should_ask
+}
+
+test "a maker who stays keeps the list, and one who leaves isn't asked again" {
+  tab = make_one_spell(true)
+  tab.click("The week")
+  tab.click("Keep playing")
+  expect tab.texts(css(".listed .words")) == ["Tie the shoe"]
+  tab.click("The week")
+  tab.click("Give it up")
+  expect tab.is_visible("Play Monday")
+  tab.reload()
+  expect not tab.browser_messages().has("Leave site?")
 }

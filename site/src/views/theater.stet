@@ -1,8 +1,10 @@
 // The room, and the line of words under it.
+import ../rules/draft { Draft }
 import ../rules/words { describe, explain }
 import ../scene/apprentice { Mood }
 import ../scene/scene { Scene }
 import ../state/game
+import ../state/making
 import ../state/stage
 
 pub view Theater() {
@@ -23,6 +25,9 @@ pub view Theater() {
         {stillness()}
       }
     </p>
+    if making.draft is some(draft) and not draft.has_mischief_left() {
+      <p class="all-done" role="alert">"There's no mischief left to do."</p>
+    }
   </div>
 }
 
@@ -37,6 +42,7 @@ fn mood() -> Mood {
 
 // What the caption says while no spell is being cast.
 fn stillness() -> Text {
+  if making.draft is some(draft) { return state_of_draft(draft) }
   round = game.round else return "This room is for practice. Pick a thing, and try a spell on it."
   match round.phase {
     :ready => "Noon on {round.day()?.title else "a friend's afternoon"}. This is how the room has to end up."
@@ -47,4 +53,15 @@ fn stillness() -> Text {
       "Your plan ends with step {round.lines.size}: {describe(last.spell)}."
     }
   }
+}
+
+fn state_of_draft(draft: Draft) -> Text {
+  if making.taken_back is some(at) { return "That would take back spell {at + 1}." }
+  if draft.is_arranging {
+    return "Arrange the room as you want it at noon, and then start the clock."
+  }
+
+  last =
+    draft.spells().last() else return "It's noon, and the clock is going. Choose your first spell."
+  "Your afternoon ends with spell {draft.spells().size}: {describe(last)}."
 }

@@ -5,6 +5,7 @@ import ../rules/things { Thing }
 import ../rules/words { state_of }
 import ../scene/picture { Picture }
 import ../state/game
+import ./maker { MakeButton }
 import ./share { ShareButton }
 
 pub view Verdict(round: Round) {
@@ -42,6 +43,8 @@ view Won(round: Round) {
 view AnotherButton(round: Round) {
   if round.day() is some(day) {
     <button on.click={game.start(day)}>"Another {day.title}"</button>
+  } else {
+    <MakeButton/>
   }
 }
 
