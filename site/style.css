@@ -68,6 +68,8 @@ body { background: var(--night) }
 .number-tag { flex: none; min-width: 1.3rem; color: var(--faded-ink); font: italic 1rem var(--font-heading); text-align: end }
 
 button.grand { height: auto; padding: 0.7rem 1.4rem; font-size: 1.05rem; font-weight: 600 }
+.scroll button.quiet { background: var(--paper-shade); color: var(--ink) }
+.scroll button.quiet:enabled:hover { background: var(--rule) }
 .controls button { border-color: transparent; background: var(--tile) }
 .controls button:hover { background: #675489 }
 .controls button.gold { border-color: transparent; background: var(--gold); color: var(--ink) }
@@ -87,6 +89,7 @@ button.grand { height: auto; padding: 0.7rem 1.4rem; font-size: 1.05rem; font-we
 }
 
 .caption strong { color: #ff9f92 }
+.all-done { padding: 0.3rem 1rem; background: var(--gold); color: var(--ink); font: bold 1.02rem / 1.2 var(--font-heading); text-align: center }
 
 @media (width < 60rem) {
   .page { padding-inline: 0.6rem }

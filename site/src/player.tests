@@ -5,8 +5,8 @@ import ./rules/things { Spell }
 import ./rules/words { describe }
 
 // Sound needs Chromium, which is slow, so it's off unless a test turns it on.
-pub fn open_game(address: Str = "/") -> BrowserTab {
-  tab = open_tab(address)
+pub fn open_game(address: Str = "/", browser: Str = "tab") -> BrowserTab {
+  tab = open_tab(address, browser: browser)
   tab.store(:local, "undo-the-afternoon.sound", "false")
   tab.set_frame_rate(5)
   tab

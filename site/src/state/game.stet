@@ -2,7 +2,7 @@
 import router
 import extra/sortable
 import widgets/dialog
-import ../rules/code { decode }
+import ../rules/code { can_be_shared, decode }
 import ../rules/room { practice_room }
 import ../rules/round { Phase, Round }
 import ../rules/things { Spell, Thing }
@@ -89,6 +89,11 @@ pub fn make() {
   go_home()
   making.begin()
   start_at_the_top()
+}
+
+pub fn hand_over() {
+  draft = making.draft else return
+  if can_be_shared(draft.afternoon) { open(Round.from_friend(draft.afternoon)) }
 }
 
 pub fn start(day: Day) { open(Round(day, u32(Random.below(1_000_000)))) }

@@ -1,5 +1,7 @@
 .intro { display: grid; gap: 0.75rem }
-.intro :global(button) { min-height: 2.75rem }
+.intro .alert { border: 1px solid var(--blocked) }
+.starts { display: flex; flex-wrap: wrap; gap: 0.5rem }
+.starts :global(button) { flex: auto; height: auto; min-height: 2.75rem }
 
 .week header { display: flex; align-items: baseline; justify-content: space-between; margin-block: 0.6rem 0.2rem }
 .week h3 { margin: 0; font: bold 1.1rem var(--font-heading) }

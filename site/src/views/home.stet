@@ -21,11 +21,13 @@ pub view Home() {
       <em>"once"</em>
       ". Then undo them from memory, in any order that really puts the room back."
     </p>
-    <button class="primary grand" on.click={game.start(suggestion)}>
-      <Icon name={icons.wand_sparkles}/>
-      "Play {suggestion.title}"
-    </button>
-    <MakeButton/>
+    <div class="starts">
+      <button class="primary grand" on.click={game.start(suggestion)}>
+        <Icon name={icons.wand_sparkles}/>
+        "Play {suggestion.title}"
+      </button>
+      <MakeButton/>
+    </div>
   </section>
   <section class="week">
     <header>

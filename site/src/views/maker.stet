@@ -1,15 +1,19 @@
 // The scroll while an afternoon is being made.
 import icons { Icon }
 import ../rules/afternoon { Afternoon }
+import ../rules/code { can_be_shared, fewest_to_share }
 import ../rules/draft { Draft }
 import ../rules/words { describe }
 import ../scene/picture { SpellPicture }
 import ../state/game
 import ../state/making
+import ./share { copy_link }
 import ./sight { KeepInSight }
 
 pub view MakeButton() {
-  <button on.click={game.make()}><Icon name={icons.feather}/>"Make an afternoon"</button>
+  <button class="quiet" on.click={game.make()}>
+    <Icon name={icons.feather}/>"Make an afternoon"
+  </button>
 }
 
 pub view Maker(draft: Draft) {
@@ -30,21 +34,39 @@ view Arranging() {
 // The buttons are above the list, so that they stay put as it grows and shrinks.
 view Listing(afternoon: Afternoon) {
   count = afternoon.spells().size
+  is_ready = can_be_shared(afternoon)
 
   <hgroup>
     <h2>"Your afternoon"</h2>
-    <p>"You've cast {count.with_noun("spell", "spells")}."</p>
+    <p>
+      "You've cast {count.with_noun("spell", "spells")}. "
+      if is_ready {
+        "It's ready for a friend."
+      } else {
+        "It takes {fewest_to_share} to dare a friend."
+      }
+    </p>
   </hgroup>
   <div class="tools">
-    <button class="rub-out" disabled={count == 0} on.click={making.rub_out()}>
+    <button class="quiet rub-out" disabled={count == 0} on.click={making.rub_out()}>
       <Icon name={icons.eraser}/>
       "Rub out the last spell"
+    </button>
+    <button class="primary" disabled={not is_ready} on.click={await copy_link(:friend, afternoon)}>
+      <Icon name={icons.link}/>
+      "Copy the link"
+    </button>
+    <button class="quiet" disabled={not is_ready} on.click={game.hand_over()}>
+      <Icon name={icons.users}/>
+      "Hand it over"
     </button>
   </div>
   if count == 0 {
     <div class="blank">
       <p>"Each spell that you choose now is written down here."</p>
-      <button on.click={making.change_noon()}><Icon name={icons.sun}/>"Change noon"</button>
+      <button class="quiet" on.click={making.change_noon()}>
+        <Icon name={icons.sun}/>"Change noon"
+      </button>
     </div>
   } else {
     <ol class="listed" aria-label="Your afternoon">

@@ -1,4 +1,4 @@
-// A link to the afternoon that's just been played, for a friend to try.
+// A link to the afternoon that's just been played or made, for a friend to try.
 import browser
 import icons { Icon }
 import widgets/toasts
@@ -13,7 +13,7 @@ pub view ShareButton(round: Round) {
   </button>
 }
 
-fn copy_link(author: Author, afternoon: Afternoon) {
+pub fn copy_link(author: Author, afternoon: Afternoon) {
   query = match author {
     :pip(day, seed) => "day={day.name}&seed={seed}"
     :friend => "made={encode(afternoon)}"
