@@ -7,7 +7,6 @@
 
   /* The threads crowd together when there are many, to leave room for the words. */
   --gap: clamp(1.35rem, 11rem / var(--threads), 3.2rem);
-  --picture-size: var(--gap);
 }
 
 .undone { --mark: var(--undone) }
@@ -17,6 +16,15 @@
 .missing { --mark: #6b3fa0 }
 
 .spools { position: sticky; top: 0; z-index: 1; display: flex; padding: 0.3rem 0 0.1rem; background: var(--paper) }
+.spools span { display: flex; flex: none; flex-direction: column; align-items: center; width: var(--gap); --picture-size: calc(var(--gap) - 0.5rem) }
+
+/* Every other picture drops to a second row, and the threads of the first row pass between them. */
+.staggered span { --picture-size: min(2 * var(--gap) - 0.9rem, 2.1rem) }
+.staggered span:nth-child(even) { padding-top: calc(var(--picture-size) + 0.3rem) }
+.staggered span:nth-child(odd)::after { content: ""; flex: 1; width: 1.5px; background: currentColor; opacity: 0.3 }
+
+/* A row that's scrolled to stops short of the pictures. */
+.diagram:has(.staggered) { scroll-padding-top: 4.5rem }
 
 ol, ul { margin: 0; padding: 0; list-style: none }
 li { margin: 0 }

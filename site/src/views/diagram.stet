@@ -29,6 +29,9 @@ table glyph(mark: Mark) -> Str {
   :missing  => "M-3 -2.5 C-3 -7 4 -6.5 3 -2.5 C2.5 -0.5 0 -0.8 0 1.5 M0 5 V5.2"
 }
 
+// With more threads than this, their pictures would be too small in one row.
+const most_in_one_row = 4
+
 const first_fault = ".steps li:not(.undone), .extras .blocked"
 
 pub view Diagram(review: Review) {
@@ -40,9 +43,9 @@ pub view Diagram(review: Review) {
   </hgroup>
   <Key review={review}/>
   <div class="diagram" style.--threads={threads.size} style.--steps={review.steps.size}>
-    <div class="spools" aria-hidden="true">
+    <div class="spools" class.staggered={threads.size > most_in_one_row} aria-hidden="true">
       for thing in threads key thing {
-        <span data-spool={thing.name}><Portrait thing={thing}/></span>
+        <span data-spool={thing.name} style.color={color(thing)}><Portrait thing={thing}/></span>
       }
     </div>
     <ol class="steps">
