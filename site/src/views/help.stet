@@ -32,6 +32,21 @@ pub view Help(on.close) {
       "A spell that can't be cast changes nothing, and Pip goes on to the next. One that's cast out of turn works, but undoes nothing, because another step had to come first. Nor does one that's spoiled by a new mess, such as shutting a box with the wrong thing in it."
     </p>
     <p>"Any win earns a star. A first try earns two, or three if it wastes no spell."</p>
+    <h3>"Making an afternoon"</h3>
+    <ol>
+      <li>
+        <b>"Arrange noon. "</b>
+        "Choose “Make an afternoon”, set the room up with any spells you like, and start the clock."
+      </li>
+      <li>
+        <b>"Make mischief. "</b>
+        "Each spell now joins your list, unless it's impossible or would only take an earlier one back. You can rub out the last one, and change noon while the list is empty."
+      </li>
+      <li>
+        <b>"Pass it on. "</b>
+        "With three spells or more, copy the link, or hand it over to a friend at your screen. Their stars are shown, but don't count toward the week."
+      </li>
+    </ol>
     <footer><button class="primary" on.click={on.close()}>"Got it"</button></footer>
   </dialog.Dialog>
 }

@@ -1,5 +1,6 @@
-import test_tabs { wait }
-import ../player { candle_afternoon, caption, open_game, plan_for_candle, snuff, verdict }
+import test_tabs { css, wait }
+import ../player { candle_afternoon, caption, make, open_game, plan_for_candle, snuff, verdict }
+import ../rules/samples { boxed_shoe }
 
 with test_tabs
 
@@ -22,4 +23,14 @@ test "opening the help doesn't strand a plan that's being cast" {
   tab.press("escape")
   wait(5s)
   expect verdict(tab).starts_with("Not quite")
+}
+
+test "the help explains making, and a maker can read it without losing the list" {
+  tab = make(boxed_shoe)
+  tab.click("How to play")
+  expect tab.is_visible("Making an afternoon")
+  expect tab.texts(css(".help ol:last-of-type b"))
+    == ["Arrange noon.", "Make mischief.", "Pass it on."]
+  tab.click("Got it")
+  expect tab.count(css(".listed li")) == 4
 }
