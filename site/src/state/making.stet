@@ -44,6 +44,9 @@ pub fn choose(spell: Spell) {
   @draft = after
   settle()
   if refusal is some(:takes_back(at)) { @taken_back = at } else { perform(spell, before, after) }
+
+  // On a phone, a maker who has scrolled down to the list wouldn't see why nothing was added.
+  if refusal is not none { Window.scroll_into_view("caption") }
 }
 
 action perform(spell: Spell, before: Draft, after: Draft) {

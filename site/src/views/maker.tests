@@ -1,6 +1,8 @@
 import test_tabs { BrowserTab, css, role, wait }
 import ../player { caption, choose, hour_hand, make, open_game, place_of, room_seen }
-import ../rules/samples { Recipe, all_the_mischief, hidden_cat, light, shoe_in, tie, untie }
+import ../rules/samples {
+  Recipe, all_the_mischief, boxed_shoe, hidden_cat, light, shoe_in, tie, untie,
+}
 import ../rules/things { Spell }
 
 with test_tabs
@@ -111,4 +113,23 @@ test "the page says that there's no mischief left, and only while that's so" {
   expect tab.is_visible(words) and listed(tab) == all_the_mischief.spells.map(describe)
   tab.click("Rub out the last spell")
   expect not tab.is_visible(words)
+}
+
+test "on a phone, making fits, its buttons suit a thumb, and a refusal comes into view" {
+  set_time_limit(120s)
+  tab = make(boxed_shoe)
+  tab.resize(320, 640)
+  expect not tab.overflows_horizontally(css("html"))
+  expect tab.bounding_boxes(css(".tools button")).count(box => box.height >= 44.0) == 3
+  tab.scroll_by(css("html"), 0, 2000)
+  expect tab.bounding_box(css(".caption")).y < 0.0
+  choose(tab, light.opposite())
+  expect tab.bounding_box(css(".caption")).y.round() >= 0.0
+  tab.click("Hand it over")
+  expect tab.bounding_box(css(".scene")).y >= 0.0
+}
+
+test "no amount of fumbling breaks making" {
+  set_time_limit(120s)
+  make(each(Recipe { spells: [] }, boxed_shoe)).run_random_steps(40)
 }

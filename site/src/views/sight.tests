@@ -1,6 +1,7 @@
 import test_tabs { BrowserTab, css, wait }
-import ../player { cast, choose, open_game }
+import ../player { cast, choose, make, open_game }
 import ../rules/generator { generate }
+import ../rules/samples { all_the_mischief }
 import ../rules/things { Spell }
 
 with test_tabs
@@ -75,4 +76,11 @@ test "the spell that's being acted out stays in sight in every list, and so does
 
   tab.click("Show me how")
   expect_to_follow(tab, ".steps [aria-current]", ".diagram", 12)
+}
+
+test "the end of a maker's long list is in sight" {
+  set_time_limit(120s)
+  tab = make(all_the_mischief)
+  expect is_in_sight(tab, ".listed li:last-child", ".listed")
+  expect not is_in_sight(tab, ".listed li:first-child", ".listed")
 }

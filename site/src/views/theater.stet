@@ -14,7 +14,7 @@ pub view Theater() {
     class.can-pick={game.round is none or game.round?.phase == :planning}
   >
     <Scene frame={stage.frame} things={game.things} mood={mood()} on.pick={game.select(value)}/>
-    <p class="caption" role="status">
+    <p id="caption" class="caption" role="status">
       if stage.frame.spell is some(spell) {
         <span>"{describe(spell)}."</span>
         if stage.frame.obstacle() is some(obstacle) {
