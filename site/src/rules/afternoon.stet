@@ -1,6 +1,8 @@
 // What the apprentice did, and whether a plan undoes it.
-import ./proofs/routes { backward, destination, goes_back, is_direct, takes_back }
-import ./proofs/threads { have_same_threads, only_threads_matter }
+import ./proofs/routes {
+  backward, destination, goes_back, is_direct, never_comes_full_circle, takes_back,
+}
+import ./proofs/threads { goes_on, have_same_threads, only_threads_matter }
 import ./room { Room, is_reversible, only_the_opposite_reverses }
 import ./things { Spell, Thing }
 import ./timeline { Timeline, play }
@@ -100,6 +102,17 @@ proof fn follows_its_spells(timeline: Timeline, count: Int) {
   claim timeline.rooms[count] == outcome(timeline.start(), timeline.spells[..count])
 
   if count > 0 { follows_its_spells(timeline, count - 1) }
+}
+
+// A spell that takes nothing back can't lead to noon, so that's never the reason for a refusal.
+pub proof fn stays_away_from_noon(afternoon: Afternoon, spell: Spell) {
+  require afternoon.dusk().allows(spell)
+  require every at in 0..afternoon.spells().size { not takes_back(spell, afternoon.spells(), at) }
+  claim afternoon.dusk().after(spell) != afternoon.noon()
+
+  reaches_its_rooms(afternoon.timeline, afternoon.spells().size)
+  goes_on(afternoon.noon(), afternoon.spells(), spell)
+  never_comes_full_circle(afternoon.noon(), afternoon.spells() + [spell])
 }
 
 // However it's spelled, no spell puts the room back to how it was before the last one.

@@ -1,5 +1,5 @@
 // An afternoon that a player is making: first its noon, and then its spells.
-import ./afternoon { Afternoon, cancelled_by }
+import ./afternoon { Afternoon, cancelled_by, stays_away_from_noon }
 import ./proofs/routes { takes_back }
 import ./room { Room }
 import ./things { Spell, Thing, spells_for }
@@ -59,6 +59,7 @@ pub fn Draft.choose(edit self, spell: Spell) -> Refusal? {
   }
 
   if @refusal(spell) is some(refusal) { return refusal }
+  proof stays_away_from_noon(@afternoon, spell)
   if @is_arranging { @afternoon = Afternoon(@room().after(spell)) } else { @afternoon.add(spell) }
   none
 }
