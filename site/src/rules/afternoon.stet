@@ -1,6 +1,7 @@
 // What the apprentice did, and whether a plan undoes it.
 import ./proofs/routes {
-  backward, destination, goes_back, is_direct, never_comes_full_circle, takes_back,
+  backward, destination, goes_back, is_direct, never_comes_full_circle, runs_out_of_mischief,
+  takes_back,
 }
 import ./proofs/threads { goes_on, have_same_threads, only_threads_matter }
 import ./room { Room, is_reversible, only_the_opposite_reverses }
@@ -113,6 +114,14 @@ pub proof fn stays_away_from_noon(afternoon: Afternoon, spell: Spell) {
   reaches_its_rooms(afternoon.timeline, afternoon.spells().size)
   goes_on(afternoon.noon(), afternoon.spells(), spell)
   never_comes_full_circle(afternoon.noon(), afternoon.spells() + [spell])
+}
+
+// Nothing sets a limit on an afternoon's length, but the room only has so much to do.
+pub proof fn has_18_spells_at_most(afternoon: Afternoon) {
+  claim afternoon.spells().size <= 18
+
+  reaches_its_rooms(afternoon.timeline, afternoon.spells().size)
+  runs_out_of_mischief(afternoon.noon(), afternoon.spells(), afternoon.dusk())
 }
 
 // However it's spelled, no spell puts the room back to how it was before the last one.

@@ -204,3 +204,48 @@ proof fn stays_strayed(
   require is_smallest_touched(spells, thing)
   claim has_strayed(start, spells, end, thing)
 }
+
+// A direct route turns each small thing once at most. The most that it can do with a container is
+// to open, unload, load and shut it. That makes 6 + 3 * 4 spells.
+pub proof fn runs_out_of_mischief(start: Room, spells: [Spell], end: Room) {
+  require is_direct(spells) and destination(start, spells) == end
+  claim spells.size <= chances_gone(spells) <= 18
+
+  spec earlier = spells[..max(spells.size - 1, 0)]
+  if spells.last() is some(spell) and destination(start, earlier) is some(room) {
+    runs_out_of_mischief(start, earlier, room)
+    leaves_traces(start, earlier, room)
+    finds_what_is_taken_back(earlier, spell)
+    uses_a_chance(earlier, room, spell, spells, end)
+  }
+}
+
+spec fn chances_gone(spells: [Spell]) -> Int {
+  claim result <= 18
+
+  Thing.all.sum(thing => chances_gone_for(spells, thing))
+}
+
+spec fn chances_gone_for(spells: [Spell], thing: Thing) -> Int {
+  claim result <= if thing.is_container() { 4 } else { 1 }
+
+  spell = latest(spells, thing) else return 0
+  every_chance = if thing.is_container() { 4 } else { 1 }
+  match spell {
+    :take_out(subject, _) => if subject == thing { 0 } else { every_chance - 2 }
+    :turn(_, is_on) => if is_on { 1 } else { every_chance }
+    :put_in(subject, _) => if subject == thing { every_chance } else { every_chance - 1 }
+  }
+}
+
+proof fn uses_a_chance(earlier: [Spell], room: Room, spell: Spell, spells: [Spell], end: Room) {
+  require is_next(earlier, room, spell, spells, end)
+  require every other: Thing { is_as_left(earlier, room, other) }
+  claim chances_gone(spells) > chances_gone(earlier)
+
+  spec used = spell.container() else spell.subject()
+  prove chances_gone_for(spells, used) > chances_gone_for(earlier, used)
+  prove every thing: Thing {
+    chances_gone_for(spells, thing) >= chances_gone_for(earlier, thing)
+  }
+}
