@@ -1,7 +1,7 @@
 // What the apprentice did, and whether a plan undoes it.
 import ./proofs/routes {
-  backward, destination, goes_back, is_direct, never_comes_full_circle, runs_out_of_mischief,
-  takes_back,
+  backward, begins_direct, destination, goes_back, is_direct, never_comes_full_circle,
+  runs_out_of_mischief, takes_back,
 }
 import ./proofs/threads { goes_on, have_same_threads, only_threads_matter }
 import ./room { Room, is_reversible, only_the_opposite_reverses }
@@ -24,8 +24,21 @@ pub fn Afternoon.new(noon: Room) -> Afternoon { Afternoon { timeline: Timeline(n
 
 // Returns none if a spell is blocked, or takes back an earlier one.
 pub fn Afternoon.of(noon: Room, spells: [Spell]) -> Afternoon? {
+  claim if result is some(made) { made.noon() == noon and made.spells() == spells }
+  claim every made: Afternoon {
+    if made.noon() == noon and made.spells() == spells { result == made }
+  }
+
   var afternoon = Afternoon(noon)
-  for spell in spells {
+  for at, spell in spells {
+    invariant afternoon.noon() == noon and afternoon.spells() == spells[..at]
+    invariant every made: Afternoon {
+      if made.noon() == noon and made.spells() == spells {
+        afternoon.timeline.rooms == made.timeline.rooms[..at + 1]
+      }
+    }
+
+    proof begins_direct(spells, at + 1)
     if not afternoon.accepts(spell) { return none }
     afternoon.add(spell)
   }

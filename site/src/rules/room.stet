@@ -32,6 +32,10 @@ pub fn Room.new() -> Room { Room { states: [State {}; 9] } }
 
 // Returns none unless things could have been put away like this.
 pub fn Room.of(states: [State; 9]) -> Room? {
+  claim every room: Room {
+    if (every thing: Thing { room.state(thing) == states[Int(thing)] }) { result == room }
+  }
+
   is_sound = Thing.all.all(thing => {
     state = states[Int(thing)]
     holder = state.holder else return true

@@ -51,6 +51,13 @@ pub spec fn is_direct(spells: [Spell]) -> Bool {
   is_direct(earlier) and every at in 0..earlier.size { not takes_back(last, earlier, at) }
 }
 
+pub proof fn begins_direct(spells: [Spell], count: Int) {
+  require 0 <= count <= spells.size
+  claim if is_direct(spells) { is_direct(spells[..count]) }
+
+  if count < spells.size { begins_direct(spells[..spells.size - 1], count) }
+}
+
 // A direct route never leads back to where it began. So the only way to restore a room is to take
 // back each spell.
 pub proof fn never_comes_full_circle(start: Room, spells: [Spell]) {
