@@ -3,7 +3,7 @@ import ./proofs/routes {
   backward, begins_direct, destination, goes_back, is_direct, never_comes_full_circle,
   runs_out_of_mischief, takes_back,
 }
-import ./proofs/threads { goes_on, have_same_threads, only_threads_matter }
+import ./proofs/threads { have_same_threads, only_threads_matter }
 import ./room { Room, is_reversible, only_the_opposite_reverses }
 import ./things { Spell, Thing }
 import ./timeline { Timeline, play }
@@ -125,7 +125,6 @@ pub proof fn stays_away_from_noon(afternoon: Afternoon, spell: Spell) {
   claim afternoon.dusk().after(spell) != afternoon.noon()
 
   reaches_its_rooms(afternoon.timeline, afternoon.spells().size)
-  goes_on(afternoon.noon(), afternoon.spells(), spell)
   never_comes_full_circle(afternoon.noon(), afternoon.spells() + [spell])
 }
 

@@ -63,22 +63,7 @@ pub fn decode(code: Str) -> Afternoon? {
     }
   }
 
-  noon = try read_noon(digits)
-  spells = try read_spells(digits, count)
-  prove every made: Afternoon {
-    if is_code_for(code, made) { noon == made.noon() and spells == made.spells() }
-  }
-
-  afternoon = try Afternoon.of(noon, spells)
-  prove every made: Afternoon {
-    if is_code_for(code, made) { afternoon == made }
-  }
-
-  prove every made: Afternoon {
-    if is_code_for(code, made) {
-      contents(afternoon.noon(), afternoon.spells()) == contents(made.noon(), made.spells())
-    }
-  }
+  afternoon = try read_afternoon(digits, count)
 
   // This is what tests the number of spells and the check.
   if encode(afternoon) == code { afternoon } else { none }
@@ -129,6 +114,15 @@ fn with_check(digits: [Digit]) -> List<Digit> {
   var remainder = 0
   for digit in digits { remainder = (10 * remainder + digit) % divisor }
   digits + [Digit(remainder / 100), Digit(remainder / 10 % 10), Digit(remainder % 10)]
+}
+
+fn read_afternoon(digits: [Digit], count: Int) -> Afternoon? {
+  proved require count >= 0 and digits.size >= spells_at + 2 * count
+  claim every made: Afternoon {
+    if count == made.spells().size and holds(digits, made.noon(), made.spells()) { result == made }
+  }
+
+  Afternoon.of(try read_noon(digits), try read_spells(digits, count))
 }
 
 fn read_noon(digits: [Digit]) -> Room? {

@@ -21,6 +21,15 @@ pub proof fn only_opens_a_fair_game(code: Str) {
 pub proof fn has_one_length(shorter: Str, longer: Str) {
   require shorter.size < longer.size and shorter.bytes == longer.bytes[..shorter.size]
   claim decode(shorter) is none or decode(longer) is none
+
+  begins_with_its_length(shorter)
+  begins_with_its_length(longer)
+}
+
+proof fn begins_with_its_length(code: Str) {
+  claim if decode(code) is not none {
+    code.size == 14 + 2 * (10 * (code[0] - '0') + (code[1] - '0'))
+  }
 }
 
 // No two good codes differ in just one character.
