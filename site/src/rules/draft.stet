@@ -1,11 +1,15 @@
 // An afternoon that a player is making: first its noon, and then its spells.
 import ./afternoon { Afternoon, cancelled_by, stays_away_from_noon }
 import ./proofs/routes { takes_back }
-import ./room { Room }
+import ./room { Obstacle, Room }
 import ./things { Spell, Thing, spells_for }
 
 // `at` is the position of the listed spell that would be taken back.
 pub type Refusal = impossible | takes_back(at: Int)
+
+// The first spell that a change to the list would spoil. The change isn't made, so its positions
+// are in the list as it still stands.
+pub type Snag = blocked(at: Int, obstacle: Obstacle) | takes_back(at: Int, earlier: Int)
 
 pub type Draft { pub readonly afternoon: Afternoon, pub readonly is_arranging: Bool = true }
   // Nothing is recorded until the clock has started.
@@ -71,6 +75,30 @@ pub fn Draft.rub_out(edit self) {
   claim @afternoon.noon() == old @afternoon.noon() and @is_arranging == old @is_arranging
 
   if not @spells().is_empty() { @afternoon.remove_last() }
+}
+
+// Takes the listed spells in a new order, or with some struck out, provided that they could have
+// been chosen like that from noon.
+pub fn Draft.revise(edit self, spells: [Spell]) -> Snag? {
+  proved require every spell in spells { @spells().has(spell) }
+
+  var revised = Draft { afternoon: Afternoon(@afternoon.noon()), is_arranging: false }
+  for spell in spells {
+    refusal = revised.choose(spell) else continue
+    return match refusal {
+      :impossible =>
+        :blocked(@position(spell), revised.room().obstacle(spell) else panic("it's impossible"))
+      :takes_back(at) => :takes_back(@position(spell), @position(spells[at]))
+    }
+  }
+
+  @afternoon = revised.afternoon
+  none
+}
+
+// No spell is ever listed twice, so a spell has just one position.
+pub fn Draft.position(self, spell: Spell) -> Int {
+  @spells().find(spell) else panic("the spell is listed")
 }
 
 pub fn Draft.has_mischief_left(self) -> Bool {

@@ -1,7 +1,8 @@
+import ./code { decode, encode }
 import ./room { practice_room }
 import ./samples {
-  Recipe, all_the_mischief, draft_of, every_spell, finished_draft, hidden_cat, light, open_box, tie,
-  untie,
+  Recipe, all_the_mischief, boxed_shoe, draft_of, every_spell, finished_draft, hidden_cat, light,
+  open_box, packed_wool, shoe_in, shut_box, tie, untie,
 }
 
 test "arranging records nothing, and refuses only what's impossible" {
@@ -54,4 +55,52 @@ test "when the mischief has run out, Pip couldn't go on either" (seed: u32) {
   afternoon = finished_draft(seed).afternoon
   expect not every_spell.any(spell => afternoon.accepts(spell))
   expect afternoon.is_undone_by(afternoon.undoing())
+}
+
+test "a tidied list is just what choosing those spells would have made" {
+  spells: List<Spell> = each([light, tie, shoe_in, shut_box], [shoe_in, shut_box, light], [])
+  var draft = draft_of(Recipe { ..boxed_shoe, arranging: [:turn(:cat, true)] })
+  expect draft.revise(spells) is none
+  expect draft == draft_of(Recipe { arranging: [:turn(:cat, true)], spells })
+}
+
+test "a change that spoils a spell is refused, and names it by the position that it still has" {
+  [open, load, shut] = packed_wool.spells[..] else panic("it has three spells")
+  before = draft_of(Recipe { spells: [light, open, tie, load, shut] })
+  var draft = copy before
+  expect draft.revise([light, tie, load, shut]) == :blocked(3, :shut(:basket))
+  expect draft.revise([load, light, open, tie, shut]) == :blocked(3, :shut(:basket))
+  expect draft.revise([shut, light, open, tie, load]) == :blocked(4, :already(:basket, false))
+  expect draft.revise([light, open, tie, shut]) == :takes_back(4, 1)
+  expect draft.revise([open, shut, light, tie, load]) == :takes_back(4, 1)
+  expect draft == before
+}
+
+// Every list that one strike or one move could make of these spells.
+fn tidyings(spells: [Spell]) -> List<List<Spell>> {
+  var lists = List<List<Spell>>()
+  for from, spell in spells {
+    others = spells[..from] + spells[from + 1..]
+    lists.push(others)
+    for to in 0..=others.size { lists.push(others[..to] + [spell] + others[to..]) }
+  }
+
+  lists
+}
+
+test "a change is made just if Pip could have cast the new list, and can be passed on" (seed: u32) {
+  before = finished_draft(seed)
+  noon = before.afternoon.noon()
+  for spells in tidyings(before.spells()) {
+    var draft = copy before
+    is_made = draft.revise(spells) is none
+    expect is_made == (Afternoon.of(noon, spells) is not none)
+    expect draft.spells() == if is_made { spells[..] } else { before.spells() }
+    expect draft.afternoon.noon() == noon
+    if not is_made { continue }
+    expect decode(encode(draft.afternoon)) == draft.afternoon
+
+    // A move changes only the way to dusk.
+    expect (draft.room() == before.room()) == (spells.size == before.spells().size)
+  }
 }

@@ -30,6 +30,10 @@ pub data Recipe { arranging: List<Spell> = [], spells: List<Spell> }
 
 pub const boxed_shoe = Recipe { spells: [tie, shoe_in, shut_box, light] }
 
+pub const packed_wool = Recipe {
+  spells: [:turn(:basket, true), :put_in(:wool, :basket), :turn(:basket, false)],
+}
+
 pub const hidden_cat = Recipe {
   arranging: [light, light.opposite(), :put_in(:cat, :box), shut_box],
   spells: [open_box, :take_out(:cat, :box), :turn(:cat, true)],
