@@ -80,3 +80,15 @@ pub fn make(recipe: Recipe) -> BrowserTab {
   for spell in recipe.spells { choose(tab, spell) }
   tab
 }
+
+pub const first_room = "The shoe is untied. The wool is unwound. The cup is full. The candle is unlit. "
+  + "The umbrella is open. The cat is asleep. The box is open. The basket is shut. The trunk is shut."
+
+pub fn listed(tab: BrowserTab) -> List<Text> { tab.texts(css(".listed .words")) }
+
+// The copied link without its scheme and host.
+pub fn copied_address(tab: BrowserTab) -> Text {
+  link = tab.copied() else ""
+  expect link.starts_with("http")
+  "/{link.cut_last('/').1 else ""}"
+}

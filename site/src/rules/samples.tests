@@ -24,6 +24,8 @@ pub fn afternoon_of(spells: [Spell]) -> Afternoon {
 pub fn shoe_and_cup() -> Afternoon { afternoon_of([tie, open_box, fill, shoe_in, shut_box]) }
 
 pub const light = Spell.turn(:candle, true)
+pub const wind = Spell.turn(:wool, true)
+pub const wake = Spell.turn(:cat, true)
 
 // What a maker chooses before starting the clock, and after.
 pub data Recipe { arranging: List<Spell> = [], spells: List<Spell> }

@@ -1,6 +1,6 @@
 // The afternoon that the player is making. The draft changes as soon as a spell is chosen, and the
 // picture follows it, so a spell counts even if the next one cuts it short.
-import ../rules/draft { Draft }
+import ../rules/draft { Draft, Snag }
 import ../rules/room { practice_room }
 import ../rules/things { Spell }
 import ./acting
@@ -9,6 +9,12 @@ pub var draft: Draft? = none
 
 // If the last choice was refused for taking back a listed spell, this is that spell's position.
 pub var taken_back: Int? = none
+
+// If the last change to the list was refused, this is why.
+pub var snag: Snag? = none
+
+// A long list is scrolled to its end whenever this goes up. Tidying leaves it where it is.
+pub var changes_at_end = 0
 
 pub live has_spells = @draft is some(draft) and not draft.spells().is_empty()
 
@@ -34,7 +40,20 @@ pub fn change_noon() {
 
 pub fn rub_out() {
   if edit @draft is some(current) { current.rub_out() }
+  @changes_at_end += 1
   settle()
+}
+
+pub fn strike_out(spell: Spell) {
+  if edit @draft is some(current) {
+    settle_revision(current.revise(current.spells().filter(listed => listed != spell)))
+  }
+}
+
+fn settle_revision(snag: Snag?) {
+  settle()
+  @snag = snag
+  if snag is not none { bring_refusal_into_view() }
 }
 
 pub fn choose(spell: Spell) {
@@ -44,10 +63,11 @@ pub fn choose(spell: Spell) {
   @draft = after
   settle()
   if refusal is some(:takes_back(at)) { @taken_back = at } else { perform(spell, before, after) }
-
-  // On a phone, a maker who has scrolled down to the list wouldn't see why nothing was added.
-  if refusal is not none { Window.scroll_into_view("caption") }
+  if refusal is none { @changes_at_end += 1 } else { bring_refusal_into_view() }
 }
+
+// On a phone, a maker who has scrolled down to the list wouldn't see why it hasn't changed.
+fn bring_refusal_into_view() { Window.scroll_into_view("caption") }
 
 action perform(spell: Spell, before: Draft, after: Draft) {
   restart if running
@@ -59,5 +79,6 @@ action perform(spell: Spell, before: Draft, after: Draft) {
 fn settle() {
   perform.stop()
   @taken_back = none
+  @snag = none
   if @draft is some(current) { acting.show_draft(current) }
 }

@@ -16,6 +16,8 @@
   --picture-size: 2.1rem;
 }
 
+.words { flex: 1 }
+
 .blank {
   display: grid;
   flex: 1;

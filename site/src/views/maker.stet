@@ -75,9 +75,16 @@ view Listing(afternoon: Afternoon) {
           <span class="number-tag">{at + 1}</span>
           <SpellPicture spell={spell}/>
           <span class="words">{describe(spell)}</span>
+          <button
+            class="ghost icon small"
+            aria-label="Strike out spell {at + 1}"
+            on.click={making.strike_out(spell)}
+          >
+            <Icon name={icons.x}/>
+          </button>
         </li>
       }
     </ol>
-    <KeepInSight row=".listed li:last-child" cue={count}/>
+    <KeepInSight row=".listed li:last-child" cue={making.changes_at_end}/>
   }
 }

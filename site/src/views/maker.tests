@@ -1,16 +1,13 @@
-import test_tabs { BrowserTab, css, role, wait }
-import ../player { caption, choose, hour_hand, make, open_game, place_of, room_seen }
+import test_tabs { css, role, wait }
+import ../player {
+  caption, choose, first_room, hour_hand, listed, make, open_game, place_of, room_seen,
+}
 import ../rules/samples {
   Recipe, all_the_mischief, boxed_shoe, hidden_cat, light, shoe_in, tie, untie,
 }
 import ../rules/things { Spell }
 
 with test_tabs
-
-const first_room = "The shoe is untied. The wool is unwound. The cup is full. The candle is unlit. "
-  + "The umbrella is open. The cat is asleep. The box is open. The basket is shut. The trunk is shut."
-
-fn listed(tab: BrowserTab) -> List<Text> { tab.texts(css(".listed .words")) }
 
 test "making starts from the room as it first is, whatever has been practiced or made" {
   tab = open_game()

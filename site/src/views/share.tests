@@ -1,6 +1,7 @@
-import test_tabs { BrowserTab, css, role, wait }
+import test_tabs { css, role, wait }
 import ../player {
-  caption, cast, choose, make, open_game, room_seen, snuff, stars_won, verdict, watch,
+  caption, cast, choose, copied_address, make, open_game, room_seen, snuff, stars_won, verdict,
+  watch,
 }
 import ../rules/samples {
   Recipe, all_the_mischief, boxed_shoe, boxed_shoe_code, hidden_cat, hidden_cat_code, light,
@@ -23,13 +24,6 @@ test "a friend who follows the link gets the same afternoon" with test_tabs {
   expect link.starts_with("http")
   friend = open_game("/?{link.cut('?').1 else ""}")
   expect room_seen(friend) == noon and watch(friend) == spells
-}
-
-// The copied link without its scheme and host.
-fn copied_address(tab: BrowserTab) -> Text {
-  link = tab.copied() else ""
-  expect link.starts_with("http")
-  "/{link.cut_last('/').1 else ""}"
 }
 
 test "a maker's link has the code for their noon and their spells" with test_tabs {

@@ -1,5 +1,5 @@
 // The room, and the line of words under it.
-import ../rules/draft { Draft }
+import ../rules/draft { Draft, Snag }
 import ../rules/words { describe, explain }
 import ../scene/apprentice { Mood }
 import ../scene/scene { Scene }
@@ -57,6 +57,7 @@ fn stillness() -> Text {
 
 fn state_of_draft(draft: Draft) -> Text {
   if making.taken_back is some(at) { return "That would take back spell {at + 1}." }
+  if making.snag is some(snag) { return explain_snag(snag) }
   if draft.is_arranging {
     return "Arrange the room as you want it at noon, and then start the clock."
   }
@@ -64,4 +65,11 @@ fn state_of_draft(draft: Draft) -> Text {
   last =
     draft.spells().last() else return "It's noon, and the clock is going. Choose your first spell."
   "Your afternoon ends with spell {draft.spells().size}: {describe(last)}."
+}
+
+fn explain_snag(snag: Snag) -> Text {
+  match snag {
+    :blocked(at, obstacle) => "That would block spell {at + 1}: “{explain(obstacle)}”"
+    :takes_back(at, earlier) => "That would make spell {at + 1} take back spell {earlier + 1}."
+  }
 }

@@ -1,0 +1,104 @@
+// Striking out and moving the spells of a maker's list.
+import test_tabs { BrowserTab, css, wait }
+import ../player {
+  caption, cast, choose, copied_address, first_room, hour_hand, listed, make, open_game, plan_for,
+  room_seen, snuff, stars_won, unwind, watch,
+}
+import ../rules/samples {
+  Recipe, drain, light, open_box, packed_wool, shoe_in, shoe_out, shut_box, tie, untie, wake, wind,
+}
+import ../rules/words { describe }
+
+with test_tabs
+
+fn numbers(tab: BrowserTab) -> Text { tab.texts(css(".listed .number-tag")).join(" ") }
+
+fn copy_address(tab: BrowserTab) -> Text {
+  tab.click("Copy the link")
+  copied_address(tab)
+}
+
+test "striking out a spell renumbers the rest, and the room, the clock and the link follow" {
+  set_time_limit(120s)
+  tab = make(Recipe { spells: [light, tie, shoe_in, shut_box, wind] })
+  tab.click("Strike out spell 1")
+  rest: List<Text> = ["Tie the shoe", "Put the shoe in the box", "Shut the box", "Wind the wool"]
+  expect listed(tab) == rest and numbers(tab) == "1 2 3 4"
+  expect room_seen(tab).contains("The candle is unlit.") and hour_hand(tab) == "rotate(40.0)"
+  expect caption(tab) == "Your afternoon ends with spell 4: Wind the wool."
+
+  link = copy_address(tab)
+  expect room_seen(open_game(link)) == first_room
+  expect watch(open_game(link)) == rest.map(words => "{words}.")
+  friend = plan_for(link, [unwind, open_box, shoe_out, untie])
+  cast(friend)
+  expect stars_won(friend) == "3 of 3 stars"
+}
+
+test "refusals and passing on go by what's left of the list" {
+  tab = make(Recipe { spells: [tie, light, wake] })
+  tab.click("Strike out spell 2")
+  expect tab.is_disabled("Copy the link") and tab.is_disabled("Hand it over")
+  choose(tab, snuff)
+  expect caption(tab) == "Snuff the candle. Blocked! The candle is already unlit."
+  choose(tab, wake.opposite())
+  expect caption(tab) == "That would take back spell 2."
+  choose(tab, light)
+  expect listed(tab) == ["Tie the shoe", "Wake the cat", "Light the candle"]
+  expect numbers(tab) == "1 2 3"
+  expect not tab.is_disabled("Copy the link") and not tab.is_disabled("Hand it over")
+}
+
+test "striking out a spell leaves mischief to do again" {
+  set_time_limit(120s)
+  words = "There's no mischief left to do."
+  tab = make(Recipe {
+    spells: [
+      tie, wind, drain, light, :turn(:umbrella, false), wake, shut_box,
+      :turn(:basket, true), :put_in(:box, :basket), :turn(:basket, false),
+      :turn(:trunk, true), :put_in(:basket, :trunk), :turn(:trunk, false),
+    ],
+  })
+
+  expect tab.is_visible(words)
+  tab.click("Strike out spell 4")
+  expect not tab.is_visible(words)
+  choose(tab, light)
+  expect listed(tab).find("Light the candle") == 12 and numbers(tab).ends_with("12 13")
+  expect tab.is_visible(words)
+}
+
+test "striking out the only spell cuts it short, and leaves nothing to lose" {
+  tab = make(Recipe { spells: [wake] })
+  wait(each(0s, 800ms))
+  expect caption(tab) == "Wake the cat."
+  tab.click("Strike out spell 1")
+  for _ in 0..5 {
+    expect room_seen(tab) == first_room and hour_hand(tab) == "rotate(0.0)"
+    wait(400ms)
+  }
+
+  expect tab.is_visible("Change noon")
+  if each(true, false) { tab.click("The week") } else { tab.reload() }
+  expect tab.is_visible("Play Monday") and not tab.browser_messages().has("Leave site?")
+}
+
+test "a spell that a later one needs isn't struck out until that one has gone" {
+  tab = make(packed_wool)
+  wait(2s)
+  dusk = room_seen(tab)
+  for (number, words) in [
+    (1, "That would block spell 2: “The basket is shut.”"),
+    (2, "That would make spell 3 take back spell 1."),
+  ] {
+    tab.click("Strike out spell {number}")
+    expect caption(tab) == words and listed(tab) == packed_wool.spells.map(describe)
+    expect room_seen(tab) == dusk and hour_hand(tab) == "rotate(30.0)"
+  }
+
+  tab.click("Strike out spell 3")
+  expect caption(tab) == "Your afternoon ends with spell 2: Put the wool in the basket."
+  tab.click("Strike out spell 2")
+  tab.click("Strike out spell 1")
+  expect listed(tab).is_empty() and room_seen(tab) == first_room
+}
