@@ -81,8 +81,9 @@ pub fn make(recipe: Recipe) -> BrowserTab {
   tab
 }
 
-pub const first_room = "The shoe is untied. The wool is unwound. The cup is full. The candle is unlit. "
-  + "The umbrella is open. The cat is asleep. The box is open. The basket is shut. The trunk is shut."
+pub const first_room =
+  "The shoe is untied. The wool is unwound. The cup is full. The candle is unlit. "
+    + "The umbrella is open. The cat is asleep. The box is open. The basket is shut. The trunk is shut."
 
 pub fn listed(tab: BrowserTab) -> List<Text> { tab.texts(css(".listed .words")) }
 

@@ -1,5 +1,6 @@
 // The afternoon that the player is making. The draft changes as soon as a spell is chosen, and the
 // picture follows it, so a spell counts even if the next one cuts it short.
+import extra/sortable
 import ../rules/draft { Draft, Snag }
 import ../rules/room { practice_room }
 import ../rules/things { Spell }
@@ -47,6 +48,14 @@ pub fn rub_out() {
 pub fn strike_out(spell: Spell) {
   if edit @draft is some(current) {
     settle_revision(current.revise(current.spells().filter(listed => listed != spell)))
+  }
+}
+
+pub fn reorder(move: sortable.Move<Spell>) {
+  if edit @draft is some(current) {
+    var spells: List<Spell> = copy current.spells()
+    move.apply(edit spells, spell => spell)
+    settle_revision(current.revise(spells))
   }
 }
 

@@ -3,20 +3,12 @@
 .tools button { padding-inline: 0.4rem }
 .rub-out { grid-column: 1 / -1 }
 
-.listed { flex: 1 1 0; min-height: 7rem; margin: 0; padding: 0; overflow-y: auto; list-style: none }
+.listed { flex: 1 1 0; min-height: 7rem; margin: 0 -0.5rem; padding: 2px 0.5rem; overflow-y: auto }
+.listed :global(ul) { gap: 0.25rem }
+.listed :global(ul > li) { padding: 0 0.3rem; border-color: var(--rule); background: #fffaf0 }
 
-.listed li {
-  display: flex;
-  align-items: center;
-  gap: 0.6rem;
-  min-height: 2.6rem;
-  margin: 0;
-  border-bottom: 1px solid var(--rule);
-  line-height: 1.15;
-  --picture-size: 2.1rem;
-}
-
-.words { flex: 1 }
+.line { display: flex; flex: 1; align-items: center; gap: 0.5rem; min-height: 2.4rem; --picture-size: 2.1rem }
+.words { flex: 1; line-height: 1.15 }
 
 .blank {
   display: grid;

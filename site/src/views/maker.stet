@@ -1,8 +1,9 @@
 // The scroll while an afternoon is being made.
 import icons { Icon }
-import ../rules/afternoon { Afternoon }
+import extra/sortable
 import ../rules/code { can_be_shared, fewest_to_share }
 import ../rules/draft { Draft }
+import ../rules/things { Spell }
 import ../rules/words { describe }
 import ../scene/picture { SpellPicture }
 import ../state/game
@@ -17,7 +18,7 @@ pub view MakeButton() {
 }
 
 pub view Maker(draft: Draft) {
-  if draft.is_arranging { <Arranging/> } else { <Listing afternoon={draft.afternoon}/> }
+  if draft.is_arranging { <Arranging/> } else { <Listing draft={draft}/> }
 }
 
 view Arranging() {
@@ -32,9 +33,21 @@ view Arranging() {
 }
 
 // The buttons are above the list, so that they stay put as it grows and shrinks.
-view Listing(afternoon: Afternoon) {
+view Listing(draft: Draft) {
+  live board = sortable.board(
+    [draft.afternoon.timeline.spells],
+    spell => spell,
+    spell => describe(spell),
+    on.move: making.reorder(value),
+  )
+
+  afternoon = draft.afternoon
   count = afternoon.spells().size
   is_ready = can_be_shared(afternoon)
+
+  // A spell isn't moved until it's put down, so meanwhile a friend wouldn't get the order that shows.
+  is_moving = @board.planned is some(move) and move.to != move.from
+  can_pass_on = is_ready and not is_moving
 
   <hgroup>
     <h2>"Your afternoon"</h2>
@@ -52,11 +65,15 @@ view Listing(afternoon: Afternoon) {
       <Icon name={icons.eraser}/>
       "Rub out the last spell"
     </button>
-    <button class="primary" disabled={not is_ready} on.click={await copy_link(:friend, afternoon)}>
+    <button
+      class="primary"
+      disabled={not can_pass_on}
+      on.click={await copy_link(:friend, afternoon)}
+    >
       <Icon name={icons.link}/>
       "Copy the link"
     </button>
-    <button class="quiet" disabled={not is_ready} on.click={game.hand_over()}>
+    <button class="quiet" disabled={not can_pass_on} on.click={game.hand_over()}>
       <Icon name={icons.users}/>
       "Hand it over"
     </button>
@@ -69,22 +86,26 @@ view Listing(afternoon: Afternoon) {
       </button>
     </div>
   } else {
-    <ol class="listed" aria-label="Your afternoon">
-      for at, spell in afternoon.spells() key at {
-        <li>
-          <span class="number-tag">{at + 1}</span>
-          <SpellPicture spell={spell}/>
-          <span class="words">{describe(spell)}</span>
-          <button
-            class="ghost icon small"
-            aria-label="Strike out spell {at + 1}"
-            on.click={making.strike_out(spell)}
-          >
-            <Icon name={icons.x}/>
-          </button>
-        </li>
-      }
-    </ol>
+    <div class="listed">
+      <sortable.Column board={@board} index={0} label="Your afternoon">
+        view row(spell) { <Line number={draft.position(spell) + 1} spell={spell}/> }
+      </sortable.Column>
+    </div>
     <KeepInSight row=".listed li:last-child" cue={making.changes_at_end}/>
   }
+}
+
+view Line(number: Int, spell: Spell) {
+  <div class="line">
+    <span class="number-tag">{number}</span>
+    <SpellPicture spell={spell}/>
+    <span class="words">{describe(spell)}</span>
+    <button
+      class="ghost icon small"
+      aria-label="Strike out spell {number}"
+      on.click={making.strike_out(spell)}
+    >
+      <Icon name={icons.x}/>
+    </button>
+  </div>
 }

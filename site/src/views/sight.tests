@@ -1,7 +1,7 @@
 import test_tabs { BrowserTab, css, wait }
-import ../player { cast, choose, make, open_game }
+import ../player { cast, choose, listed, make, open_game }
 import ../rules/generator { generate }
-import ../rules/samples { Recipe, all_the_mischief, tie }
+import ../rules/samples { Recipe, all_the_mischief, tie, wind }
 import ../rules/things { Spell }
 
 with test_tabs
@@ -85,11 +85,14 @@ test "the end of a maker's long list is in sight" {
   expect not is_in_sight(tab, ".listed li:first-child", ".listed")
 }
 
-test "a maker's long list stays where it is as a spell is struck out, but follows its end" {
+test "a maker's long list stays where it is as it's tidied, but follows its end" {
   set_time_limit(120s)
-  tab = make(Recipe { ..all_the_mischief, spells: [tie] + all_the_mischief.spells[..14] })
+  unpacking = all_the_mischief.spells[..14]
+  tab = make(Recipe { ..all_the_mischief, spells: [tie, unpacking[0], wind] + unpacking[1..] })
   tab.scroll_by(css(".listed"), 0, -2000)
   tab.click("Strike out spell 1")
+  tab.drag(css(".words", text: "Wind the wool"), css(".words", text: "Open the trunk"))
+  expect listed(tab)[0] == "Wind the wool"
   expect is_in_sight(tab, ".listed li:first-child", ".listed")
   expect not is_in_sight(tab, ".listed li:last-child", ".listed")
   if each(true, false) { choose(tab, tie) } else { tab.click("Rub out the last spell") }

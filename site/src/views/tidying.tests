@@ -5,8 +5,10 @@ import ../player {
   room_seen, snuff, stars_won, unwind, watch,
 }
 import ../rules/samples {
-  Recipe, drain, light, open_box, packed_wool, shoe_in, shoe_out, shut_box, tie, untie, wake, wind,
+  Recipe, boxed_shoe, drain, hidden_cat, light, open_box, packed_wool, shoe_in, shoe_out, shut_box,
+  tie, untie, wake, wind,
 }
+import ../rules/things { Spell }
 import ../rules/words { describe }
 
 with test_tabs
@@ -101,4 +103,94 @@ test "a spell that a later one needs isn't struck out until that one has gone" {
   tab.click("Strike out spell 2")
   tab.click("Strike out spell 1")
   expect listed(tab).is_empty() and room_seen(tab) == first_room
+}
+
+fn words_of(spell: Spell) -> Text { css(".listed .words", text: describe(spell)) }
+
+// Picks a spell up by the keys, and carries it without putting it down.
+fn carry(tab: BrowserTab, spell: Spell, key: Str, places: Int) {
+  tab.focus("Move {describe(spell)}")
+  tab.press("space")
+  for _ in 0..places { tab.press(key) }
+}
+
+test "a dragged spell is renumbered, and a new link has it there while an earlier one doesn't" {
+  set_time_limit(120s)
+  tab = make(boxed_shoe)
+  wait(2s)
+  dusk = room_seen(tab)
+  earlier = copy_address(tab)
+  expect earlier == "/?made=0400101010000631301169"
+
+  tab.drag(words_of(light), words_of(tie))
+  expect listed(tab) == [light, tie, shoe_in, shut_box].map(describe) and numbers(tab) == "1 2 3 4"
+  expect room_seen(tab) == dusk and hour_hand(tab) == "rotate(40.0)"
+  choose(tab, snuff)
+  expect caption(tab) == "That would take back spell 1."
+  later = copy_address(tab)
+  expect later == "/?made=0400101010030061130552"
+  expect watch(open_game(later)).first() == "Light the candle."
+  expect watch(open_game(earlier)).last() == "Light the candle."
+}
+
+test "a move by the keys cuts the last spell short, and is handed over with the same noon" {
+  set_time_limit(120s)
+  tab = make(Recipe { ..hidden_cat, spells: [wind] + hidden_cat.spells })
+  carry(tab, wind, "down", 2)
+  tab.press("space")
+  expect tab.is_focused("Move Wind the wool") and numbers(tab) == "1 2 3 4"
+  expect caption(tab) == "Your afternoon ends with spell 4: Wake the cat."
+  expect room_seen(tab).contains("The cat is awake.") and hour_hand(tab) == "rotate(40.0)"
+
+  tab.click("Hand it over")
+  expect room_seen(tab)
+    == first_room.replace("The cat is asleep. The box is open.", "The box is shut.")
+  expect watch(tab)
+    == ["Open the box.", "Take the cat out of the box.", "Wind the wool.", "Wake the cat."]
+}
+
+test "a move that would spoil a spell is refused, and the row goes back" {
+  set_time_limit(120s)
+  tab = make(packed_wool)
+  link = copy_address(tab)
+  for (at, places, words) in [
+    (1, 1, "That would block spell 2: “The basket is shut.”"),
+    (2, 1, "That would make spell 3 take back spell 1."),
+    (2, 2, "That would block spell 3: “The basket is already shut.”"),
+  ] {
+    carry(tab, packed_wool.spells[at], "up", places)
+    tab.press("space")
+    wait(1s)
+    expect caption(tab) == words and listed(tab) == packed_wool.spells.map(describe)
+    tops = tab.bounding_boxes(css(".listed li")).map(box => box.y)
+    expect tops[0] < tops[1] < tops[2] and copy_address(tab) == link
+  }
+}
+
+test "the list can't be passed on while a spell is in the air, and drawn out of its place" {
+  set_time_limit(120s)
+  tab = make(boxed_shoe)
+  carry(tab, light, "up", 0)
+  expect not tab.is_disabled("Copy the link")
+  for _ in 0..3 { tab.press("up") }
+  wait(1s)
+  expect tab.bounding_box(words_of(light)).y < tab.bounding_box(words_of(tie)).y
+  expect tab.is_disabled("Copy the link") and tab.is_disabled("Hand it over")
+
+  // Pressing a button mustn't put the spell back and then count as a click.
+  tools = tab.bounding_box(css(".tools"))
+  for x in [30.0, tools.width - 30.0] {
+    tab.point_at(css(".tools"), x, tools.height - 20.0)
+    tab.pointer_down()
+    wait(200ms)
+    tab.pointer_up()
+    tab.finger_down(css(".tools"), x, tools.height - 20.0)
+    wait(200ms)
+    tab.finger_up()
+    expect tab.copied() is none and tab.is_visible("Your afternoon")
+  }
+
+  (key, code) = each(("space", "0400101010030061130552"), ("escape", "0400101010000631301169"))
+  tab.press_in("Move Light the candle", key)
+  expect copy_address(tab) == "/?made={code}"
 }
