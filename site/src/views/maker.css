@@ -26,3 +26,14 @@
 @media (width < 60rem) {
   .listed { flex: none; min-height: 0; overflow: visible }
 }
+
+/* A row's handle and its cross are each as big as a thumb, and give the words what's left. */
+@media (width < 60rem), (pointer: coarse) {
+  .listed :global(ul > li) { gap: 0; padding: 0 }
+  .listed :global(button) { flex: none; width: 2.75rem; height: 2.75rem }
+  .line { gap: 0.35rem }
+  .words { padding-block: 0.2rem }
+
+  /* The handle's dots fill whatever its padding leaves. */
+  .listed :global(li > button) { padding: 0.8125rem 1rem }
+}

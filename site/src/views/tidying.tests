@@ -5,8 +5,8 @@ import ../player {
   room_seen, snuff, stars_won, unwind, watch,
 }
 import ../rules/samples {
-  Recipe, boxed_shoe, drain, hidden_cat, light, open_box, packed_wool, shoe_in, shoe_out, shut_box,
-  tie, untie, wake, wind,
+  Recipe, all_the_mischief, boxed_shoe, drain, hidden_cat, light, open_box, packed_wool, shoe_in,
+  shoe_out, shut_box, tie, untie, wake, wind,
 }
 import ../rules/things { Spell }
 import ../rules/words { describe }
@@ -193,4 +193,41 @@ test "the list can't be passed on while a spell is in the air, and drawn out of 
   (key, code) = each(("space", "0400101010030061130552"), ("escape", "0400101010000631301169"))
   tab.press_in("Move Light the candle", key)
   expect copy_address(tab) == "/?made={code}"
+}
+
+test "on a phone, a row's buttons suit a thumb, a swipe scrolls, and a finger that rests drags" {
+  set_time_limit(120s)
+  spells = [tie, shoe_in, shut_box, light, wind, wake]
+  tab = make(Recipe { spells })
+  tab.resize(320, 640)
+  expect not tab.overflows_horizontally(css("html"))
+  buttons = tab.bounding_boxes(css(".listed button"))
+  expect buttons.count(box => box.width >= 44.0 and box.height >= 44.0) == 12
+
+  tab.scroll_by(css("html"), 0, 2000)
+  top = tab.bounding_box(css(".listed")).y
+  tab.finger_down(words_of(light), 10.0, 10.0)
+  tab.finger_move(words_of(light), 10.0, 110.0)
+  tab.finger_up()
+  expect tab.bounding_box(css(".listed")).y > top + 50.0 and listed(tab) == spells.map(describe)
+
+  tab.scroll_by(css("html"), 0, 2000)
+  tab.finger_down(words_of(light), 10.0, 10.0)
+  wait(1s)
+  tab.finger_move(words_of(tie), 10.0, 0.0)
+  tab.finger_up()
+  wait(1s)
+  tab.tap("Strike out spell 5")
+  expect listed(tab) == [light, tie, shoe_in, shut_box, wake].map(describe)
+  expect tab.bounding_box(css(".caption")).y < 0.0
+}
+
+test "on a phone, a change that's refused brings its reason into view" {
+  set_time_limit(120s)
+  tab = make(packed_wool)
+  tab.resize(320, 640)
+  tab.scroll_by(css("html"), 0, 2000)
+  expect tab.bounding_box(css(".caption")).y < 0.0
+  tab.tap("Strike out spell 1")
+  expect tab.bounding_box(css(".caption")).y.round() >= 0.0
 }
