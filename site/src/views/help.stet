@@ -40,7 +40,7 @@ pub view Help(on.close) {
       </li>
       <li>
         <b>"Make mischief. "</b>
-        "Each spell now joins your list, unless it's impossible or would only take an earlier one back. You can rub out the last one, and change noon while the list is empty."
+        "Each spell now joins your list, unless it's impossible or would only take an earlier one back. You can strike out any spell or move it up or down, so long as the rest still work and none takes another back. You can also rub out the last one, and change noon while the list is empty."
       </li>
       <li>
         <b>"Pass it on. "</b>

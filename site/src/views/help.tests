@@ -31,6 +31,7 @@ test "the help explains making, and a maker can read it without losing the list"
   expect tab.is_visible("Making an afternoon")
   expect tab.texts(css(".help ol:last-of-type b"))
     == ["Arrange noon.", "Make mischief.", "Pass it on."]
+  expect tab.has_text(css(".help"), "strike out any spell or move it up or down")
   tab.click("Got it")
   expect tab.count(css(".listed li")) == 4
 }
