@@ -20,6 +20,9 @@ const lingering = 2s
 // It's none while the player is practicing, or making an afternoon.
 pub var round: Round? = none
 
+// A round that a maker handed over may be the only copy of its afternoon.
+var is_handed_over = false
+
 // It stays true until the player starts something.
 pub var is_link_damaged = false
 
@@ -29,8 +32,10 @@ pub var selected = Thing.shoe
 pub live things: List<Thing> = @round?.day()?.things() else Thing.all
 
 // From the first spell until the verdict, leaving loses something that can't be had again. So it
-// does while a maker's list has a spell.
-live is_under_way = @round?.phase is some(:watching | :planning | :casting) or making.has_spells
+// does while a maker's list has a spell, and once that list has been handed over.
+live is_under_way = @round?.phase is some(:watching | :planning | :casting)
+  or (@round?.phase == :ready and @is_handed_over)
+  or making.has_spells
 
 pub fn select(thing: Thing) { @selected = thing }
 
@@ -93,13 +98,14 @@ pub fn make() {
 
 pub fn hand_over() {
   draft = making.draft else return
-  if can_be_shared(draft.afternoon) { open(Round.from_friend(draft.afternoon)) }
+  if can_be_shared(draft.afternoon) { open(Round.from_friend(draft.afternoon), is_handed_over: true) }
 }
 
 pub fn start(day: Day) { open(Round(day, u32(Random.below(1_000_000)))) }
 
-fn open(fresh: Round) {
+fn open(fresh: Round, is_handed_over: Bool = false) {
   @round = fresh
+  @is_handed_over = is_handed_over
   making.end()
   settle()
   start_at_the_top()

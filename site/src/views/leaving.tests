@@ -1,9 +1,10 @@
 import test_tabs { BrowserTab, css, wait }
 import ../player {
-  candle_afternoon, candle_in, caption, choose, make, open_game, plan_for_candle, snuff, unwind,
+  candle_afternoon, candle_in, caption, cast, choose, make, open_game, plan_for_candle, snuff,
+  unwind, watch,
 }
 import ../rules/round { Phase }
-import ../rules/samples { Recipe, open_box, shut_box, tie }
+import ../rules/samples { Recipe, boxed_shoe, boxed_shoe_code, open_box, shut_box, tie }
 
 with test_tabs
 
@@ -110,4 +111,50 @@ test "a maker who stays keeps the list, and one who leaves isn't asked again" {
   expect tab.is_visible("Play Monday")
   tab.reload()
   expect not tab.browser_messages().has("Leave site?")
+}
+
+type Arrival = handed_over | linked | handed_over_and_judged | day_after_handing_over
+
+fn arrive(arrival: Arrival) -> BrowserTab {
+  if arrival == :linked { return open_game("/?made={boxed_shoe_code}") }
+  tab = make(boxed_shoe)
+  tab.click("Hand it over")
+  if arrival == :handed_over_and_judged {
+    _ = watch(tab)
+    choose(tab, snuff)
+    cast(tab)
+  }
+
+  if arrival == :day_after_handing_over {
+    for button in ["The week", "Give it up", "Play Monday"] { tab.click(button) }
+  }
+
+  tab
+}
+
+test "every way out asks before the first spell only if the round was handed over" {
+  set_time_limit(120s)
+  arrival = Arrival.all[each(0..4)]
+  should_ask = arrival == :handed_over
+  tab = arrive(arrival)
+  tab.click("The week")
+  expect tab.is_visible("Give up this afternoon?") == should_ask
+  expect tab.is_visible("Play Monday") != should_ask
+
+  reloaded = arrive(arrival)
+  reloaded.reload()
+  expect reloaded.browser_messages().has("Leave site?") == should_ask
+
+  replaced = arrive(arrival)
+  replaced.visit("/?day=monday&seed=1")
+  expect replaced.browser_messages().has("Leave site?") == should_ask
+}
+
+test "a friend who stays finds the round that was handed over still ready to watch" {
+  tab = arrive(:handed_over)
+  tab.click("The week")
+  tab.click("Keep playing")
+  wait(5s)
+  expect watch(tab)
+    == ["Tie the shoe.", "Put the shoe in the box.", "Shut the box.", "Light the candle."]
 }
