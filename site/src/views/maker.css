@@ -25,6 +25,10 @@
 
 @media (width < 60rem) {
   .listed { flex: none; min-height: 0; overflow: visible }
+
+  /* The explanation goes under "Start the clock", which then fits on the screen with the room. */
+  .arranging { display: contents }
+  .arranging p { order: 1 }
 }
 
 /* A row's handle and its cross are each as big as a thumb, and give the words what's left. */

@@ -22,7 +22,7 @@ pub view Maker(draft: Draft) {
 }
 
 view Arranging() {
-  <hgroup>
+  <hgroup class="arranging">
     <h2>"Arrange noon"</h2>
     <p>"This is the room that your friend has to get back to. No spell is written down yet."</p>
   </hgroup>
@@ -45,7 +45,8 @@ view Listing(draft: Draft) {
   count = afternoon.spells().size
   is_ready = can_be_shared(afternoon)
 
-  // A spell isn't moved until it's put down, so meanwhile a friend wouldn't get the order that shows.
+  // A spell isn't moved until it's put down, so meanwhile a friend wouldn't get the order that
+  // shows.
   is_moving = @board.planned is some(move) and move.to != move.from
   can_pass_on = is_ready and not is_moving
 

@@ -126,6 +126,17 @@ test "on a phone, making fits, its buttons suit a thumb, and a refusal comes int
   expect tab.bounding_box(css(".scene")).y >= 0.0
 }
 
+test "at 390 by 800, making begins with the room and Start the clock in full view" {
+  set_time_limit(120s)
+  tab = open_game()
+  tab.resize(390, 800)
+  tab.click("Make an afternoon")
+  for target in [css(".theater"), "Start the clock"] {
+    box = tab.bounding_box(target)
+    expect box.y >= 0.0 and box.y + box.height <= 800.0
+  }
+}
+
 test "no amount of fumbling breaks making" {
   set_time_limit(120s)
   make(each(Recipe { spells: [] }, boxed_shoe)).run_random_steps(40)
