@@ -1,7 +1,7 @@
 // What the apprentice did, and whether a plan undoes it.
 import ./proofs/routes {
   backward, begins_direct, destination, goes_back, is_direct, never_comes_full_circle,
-  runs_out_of_mischief, takes_back,
+  never_repeats, runs_out_of_mischief, takes_back,
 }
 import ./proofs/threads { have_same_threads, only_threads_matter }
 import ./room { Room, is_reversible, only_the_opposite_reverses }
@@ -134,6 +134,15 @@ pub proof fn has_18_spells_at_most(afternoon: Afternoon) {
 
   reaches_its_rooms(afternoon.timeline, afternoon.spells().size)
   runs_out_of_mischief(afternoon.noon(), afternoon.spells(), afternoon.dusk())
+}
+
+// The maker's list knows its rows by their spells, so striking out or moving one never takes
+// another with it.
+pub proof fn has_no_spell_twice(afternoon: Afternoon) {
+  claim afternoon.spells().all_distinct(spell => spell)
+
+  reaches_its_rooms(afternoon.timeline, afternoon.spells().size)
+  never_repeats(afternoon.noon(), afternoon.spells(), afternoon.dusk())
 }
 
 // However it's spelled, no spell puts the room back to how it was before the last one.

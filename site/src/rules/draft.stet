@@ -1,6 +1,7 @@
 // An afternoon that a player is making: first its noon, and then its spells.
-import ./afternoon { Afternoon, cancelled_by, stays_away_from_noon }
-import ./proofs/routes { takes_back }
+import ./afternoon { Afternoon, cancelled_by, reaches_its_rooms, stays_away_from_noon }
+import ./proofs/routes { begins_direct, begins_unblocked, destination, is_direct, takes_back }
+import ./proofs/threads { can_wait, goes_on, is_free_to_wait, stays_direct }
 import ./room { Obstacle, Room }
 import ./things { Spell, Thing, spells_for }
 
@@ -81,9 +82,24 @@ pub fn Draft.rub_out(edit self) {
 // been chosen like that from noon.
 pub fn Draft.revise(edit self, spells: [Spell]) -> Snag? {
   proved require every spell in spells { @spells().has(spell) }
+  spec noon = old @afternoon.noon()
+  claim never panics
+  claim @afternoon.noon() == noon and @is_arranging == old @is_arranging
+  claim (result is none) == is_fair(noon, spells)
+  claim if result is some(snag) {
+    identical(self, old self) and any at in 0..spells.size { is_first_snag(self, spells, at, snag) }
+  } else {
+    @spells() == spells and @room() == destination(noon, spells)
+  }
 
   var revised = Draft { afternoon: Afternoon(@afternoon.noon()), is_arranging: false }
-  for spell in spells {
+  for done, spell in spells {
+    invariant revised.afternoon.noon() == noon and not revised.is_arranging
+    invariant revised.spells() == spells[..done]
+
+    proof reaches_its_rooms(revised.afternoon.timeline, done)
+    proof begins_direct(spells, done + 1)
+    proof begins_unblocked(noon, spells, done + 1)
     refusal = revised.choose(spell) else continue
     return match refusal {
       :impossible =>
@@ -92,6 +108,7 @@ pub fn Draft.revise(edit self, spells: [Spell]) -> Snag? {
     }
   }
 
+  proof reaches_its_rooms(revised.afternoon.timeline, spells.size)
   @afternoon = revised.afternoon
   none
 }
@@ -107,7 +124,36 @@ pub fn Draft.has_mischief_left(self) -> Bool {
   Thing.all.any(thing => spells_for(thing, Thing.all).any(spell => @refusal(spell) is none))
 }
 
+// A maker is never stuck with a spell whose things no later spell touches.
+pub proof fn can_strike_out(draft: Draft, at: Int) {
+  require is_free_to_wait(draft.spells(), at)
+  claim is_fair(draft.afternoon.noon(), draft.spells().without(at))
+
+  reaches_its_rooms(draft.afternoon.timeline, draft.spells().size)
+  can_wait(draft.afternoon.noon(), draft.spells(), at)
+  goes_on(draft.afternoon.noon(), draft.spells().without(at), draft.spells()[at])
+  stays_direct(draft.spells(), at)
+}
+
 spec fn can_come_next(draft: Draft, spell: Spell) -> Bool {
   draft.room().allows(spell)
     and every at in 0..draft.spells().size { not takes_back(spell, draft.spells(), at) }
+}
+
+// Whether every spell works, and none takes back another.
+spec fn is_fair(noon: Room, spells: [Spell]) -> Bool {
+  destination(noon, spells) is not none and is_direct(spells)
+}
+
+// Whether all is well with `spells` until `at`, and the snag is true of the spell that's there.
+spec fn is_first_snag(draft: Draft, spells: [Spell], at: Int, snag: Snag) -> Bool {
+  room = destination(draft.afternoon.noon(), spells[..at]) else return false
+  is_direct(spells[..at]) and match snag {
+    :blocked(listed, obstacle) =>
+      draft.spells().get(listed) == spells[at] and room.obstacle(spells[at]) == obstacle
+    :takes_back(listed, earlier) => draft.spells().get(listed) == spells[at]
+      and any other in 0..at {
+        draft.spells().get(earlier) == spells[other] and takes_back(spells[at], spells[..at], other)
+      }
+  }
 }

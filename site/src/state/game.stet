@@ -98,7 +98,9 @@ pub fn make() {
 
 pub fn hand_over() {
   draft = making.draft else return
-  if can_be_shared(draft.afternoon) { open(Round.from_friend(draft.afternoon), is_handed_over: true) }
+  if can_be_shared(draft.afternoon) {
+    open(Round.from_friend(draft.afternoon), is_handed_over: true)
+  }
 }
 
 pub fn start(day: Day) { open(Round(day, u32(Random.below(1_000_000)))) }

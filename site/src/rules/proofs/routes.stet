@@ -58,6 +58,15 @@ pub proof fn begins_direct(spells: [Spell], count: Int) {
   if count < spells.size { begins_direct(spells[..spells.size - 1], count) }
 }
 
+pub proof fn begins_unblocked(start: Room, spells: [Spell], count: Int) {
+  require 0 <= count <= spells.size
+  claim if destination(start, spells) is not none {
+    destination(start, spells[..count]) is not none
+  }
+
+  if count < spells.size { begins_unblocked(start, spells[..spells.size - 1], count) }
+}
+
 // A direct route never leads back to where it began. So the only way to restore a room is to take
 // back each spell.
 pub proof fn never_comes_full_circle(start: Room, spells: [Spell]) {
@@ -253,6 +262,36 @@ proof fn uses_a_chance(earlier: [Spell], room: Room, spell: Spell, spells: [Spel
   spec used = spell.container() else spell.subject()
   prove chances_gone_for(spells, used) > chances_gone_for(earlier, used)
   prove every thing: Thing {
+    chances_gone_for(spells, thing) >= chances_gone_for(earlier, thing)
+  }
+}
+
+// Each spell uses up a chance that never comes again, so a direct route has no spell twice.
+pub proof fn never_repeats(start: Room, spells: [Spell], end: Room) {
+  require is_direct(spells) and destination(start, spells) == end
+  claim spells.all_distinct(spell => spell)
+  claim every spell in spells { is_spent(spells, spell) }
+
+  spec earlier = spells[..max(spells.size - 1, 0)]
+  if spells.last() is some(spell) and destination(start, earlier) is some(room) {
+    never_repeats(start, earlier, room)
+    leaves_traces(start, earlier, room)
+    finds_what_is_taken_back(earlier, spell)
+    spends_its_chance(earlier, room, spell, spells, end)
+  }
+}
+
+// Whether the route has got at least as far with this spell's thing as the spell would take it.
+spec fn is_spent(spells: [Spell], spell: Spell) -> Bool {
+  used = spell.container() else spell.subject()
+  chances_gone_for(spells, used) >= chances_gone_for([spell], used)
+}
+
+proof fn spends_its_chance(earlier: [Spell], room: Room, spell: Spell, spells: [Spell], end: Room) {
+  require is_next(earlier, room, spell, spells, end)
+  require every other: Thing { is_as_left(earlier, room, other) }
+  claim is_spent(spells, spell) and not is_spent(earlier, spell)
+  claim every thing: Thing {
     chances_gone_for(spells, thing) >= chances_gone_for(earlier, thing)
   }
 }
