@@ -1,7 +1,7 @@
 // An afternoon that a player is making: first its noon, and then its spells.
 import ./afternoon { Afternoon, cancelled_by, reaches_its_rooms, stays_away_from_noon }
 import ./proofs/routes { begins_direct, begins_unblocked, destination, is_direct, takes_back }
-import ./proofs/threads { can_wait, goes_on, is_free_to_wait, stays_direct }
+import ./proofs/threads { can_wait, is_free_to_wait, stays_direct }
 import ./room { Obstacle, Room }
 import ./things { Spell, Thing, spells_for }
 
@@ -108,7 +108,6 @@ pub fn Draft.revise(edit self, spells: [Spell]) -> Snag? {
     }
   }
 
-  proof reaches_its_rooms(revised.afternoon.timeline, spells.size)
   @afternoon = revised.afternoon
   none
 }
@@ -131,7 +130,6 @@ pub proof fn can_strike_out(draft: Draft, at: Int) {
 
   reaches_its_rooms(draft.afternoon.timeline, draft.spells().size)
   can_wait(draft.afternoon.noon(), draft.spells(), at)
-  goes_on(draft.afternoon.noon(), draft.spells().without(at), draft.spells()[at])
   stays_direct(draft.spells(), at)
 }
 
