@@ -231,3 +231,19 @@ test "on a phone, a change that's refused brings its reason into view" {
   tab.tap("Strike out spell 1")
   expect tab.bounding_box(css(".caption")).y.round() >= 0.0
 }
+
+test "the longest list can be tidied and handed over, and leaves no trace of that" {
+  set_time_limit(120s)
+  tab = make(all_the_mischief)
+  tab.click("Strike out spell 15")
+  carry(tab, wake, "up", 16)
+  tab.press("space")
+  tidied = [wake] + all_the_mischief.spells[..14] + [wind, light]
+  expect listed(tab) == tidied.map(describe)
+  linked = open_game(copy_address(tab), browser: "friend's")
+  wait(20s)
+
+  tab.click("Hand it over")
+  expect tab.screen() == linked.screen()
+  expect watch(tab) == tidied.map(spell => "{describe(spell)}.")
+}
