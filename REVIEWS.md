@@ -35,3 +35,39 @@ No proved rule was found to be false.
 
 - **Should a day's link be checked for damage, as a made one is?** `?day=sunday&seed=123456` with its last digit lost opens a different Sunday, so two friends would compare different afternoons without knowing. With a full stop after it, it opens the first screen with no message.
 - **Should a swipe that starts on a handle move the spell at once?** On a phone the handles make a strip 44 pixels wide down the list's left. A swipe there moved spell 2 to fifth, where a swipe anywhere else scrolls. The plan has the same kind of handle.
+
+## 2027-01-09, at 14b5e57
+
+This looked where the review above didn't: the week's rounds on the page, the diagram's words, the browser's settings, and where the site is put. The release build was tried in Chromium, with simulated touch and no real phone. The code hasn't changed since that review, so its bugs are still open.
+
+- 150 rounds of the week were played on the page, with 222 casts of right, faulty and mended plans, and a third of them with reduced motion. The captions, the room, the verdict, the blocked steps, the replays and the saved stars agreed with a model that was written separately.
+- In the rules, 126,000 plans had the right spells in a shuffled order, and none had a step called spoiled.
+- These all worked: folders with odd names, plain HTTP, Back and Forward in mid-round, storage that's blocked or full, a minimized window, a processor ten times slower, a phone on its side, short windows, the keys in each phase of a round, drags in a scrolled plan, and the ring and bubble for things three containers deep.
+
+No proved rule was found to be false, and nothing was found that loses work or gives a wrong verdict.
+
+### Bugs, worst first
+
+**1. On a phone with large text, the diagram's words run off the paper and can't be read.**
+
+- Input: at 390 by 800, set the browser's font size to 24 pixels, which is 150%. A window 260 wide, as a page zoom of 150% gives, does the same. Open `?day=sunday&seed=5`, and watch. Write: furl the umbrella, open the box, shut the trunk, unwind the wool, open the basket, take the cat out of the basket, tie the shoe, put the umbrella in the basket, shut the basket, take the cup out of the box, shut the box. Cast it, and scroll to the diagram.
+- Right: each step can be read, since SPEC.md has the diagram show which steps were missing or blocked. The page fits that screen until the verdict.
+- Seen: the nine threads take most of the paper, and 9 of the 12 steps run past its right edge, where they're dark ink on the dark page. They read "Furl th", "umbre" and "Unwin". The page grows to 469 pixels wide, and all 11 replay buttons are off the screen.
+- At 125% the words stay on the paper. About half of Sundays have nine threads.
+
+**2. With a dark high-contrast theme, a plan's handles can hardly be seen.**
+
+- Input: with forced colors on and dark, open `?day=wednesday&seed=0`, watch, and write any steps.
+- Right: each row's handle shows, as its cross does, since it's the only sign that a step can be moved.
+- Seen: the handle's dots are nearly black, on black.
+
+**3. The keys can land on a replay button that's hidden.**
+
+- Input: at 1280 by 580, open `?day=thursday&seed=418916`, and watch. Write: open the basket, untie the shoe, take the shoe out of the box, put the shoe in the basket, snuff the candle, shut the basket, shut the box. Cast it. From the button under "Your other steps", press Shift+Tab five times.
+- Right: the button that has the focus is in sight, as it is after each of the other presses.
+- Seen: "Replay step 2" has the focus, but is behind the row of pictures at the top of the diagram.
+
+### For the owner to decide
+
+- **Should a step be called out of turn when the order was right?** On `?day=wednesday&seed=0`, write: unwind the wool, snuff the candle, open the box, put the wool in the box, put the candle in the box, shut the box. Striking out step 4 is all that it takes to win, but the diagram says "Your step 6 came out of turn.", which sends the player to reorder it. README.md allows this, since step 5 was blocked. But the help's own example of a *spoiled* step is "shutting a box with the wrong thing in it". Of 17,426 losing plans that were the right one with one spell added, 1,644 had a step called out of turn.
+- **Should the diagram's key count "Your other steps" too?** On the same afternoon, write: unwind the wool, snuff the candle, tie the shoe, open the box, put the candle in the box, shut the box. The key says "0 blocked", and below it is "Your step 3 was blocked." A plan that loses only by a new mess has a key with no fault in it at all.
