@@ -62,6 +62,13 @@ pub fn plan_for(address: Str, plan: [Spell]) -> BrowserTab {
   tab
 }
 
+// Picks a spell up by the keys, and carries it without putting it down.
+pub fn carry(tab: BrowserTab, spell: Spell, key: Str, places: Int) {
+  tab.focus("Move {describe(spell)}")
+  tab.press("space")
+  for _ in 0..places { tab.press(key) }
+}
+
 pub fn cast(tab: BrowserTab) {
   tab.click("Cast the plan")
   tab.click("Skip to the end")

@@ -1,7 +1,7 @@
 // Striking out and moving the spells of a maker's list.
 import test_tabs { BrowserTab, css, wait }
 import ../player {
-  caption, cast, choose, copied_address, first_room, hour_hand, listed, make, open_game, plan_for,
+  caption, carry, cast, choose, copied_address, first_room, hour_hand, listed, make, open_game, plan_for,
   room_seen, snuff, stars_won, unwind, watch,
 }
 import ../rules/samples {
@@ -106,13 +106,6 @@ test "a spell that a later one needs isn't struck out until that one has gone" {
 }
 
 fn words_of(spell: Spell) -> Text { css(".listed .words", text: describe(spell)) }
-
-// Picks a spell up by the keys, and carries it without putting it down.
-fn carry(tab: BrowserTab, spell: Spell, key: Str, places: Int) {
-  tab.focus("Move {describe(spell)}")
-  tab.press("space")
-  for _ in 0..places { tab.press(key) }
-}
 
 test "a dragged spell is renumbered, and a new link has it there while an earlier one doesn't" {
   set_time_limit(120s)
