@@ -2,21 +2,27 @@
 import test_tabs { BrowserTab, css, wait }
 import ../player { candle_in, carry, cast, plan_for_candle, snuff, stars_won, unwind, verdict }
 import ../rules/samples { open_box, shut_box }
+import ../rules/words { describe }
 
 with test_tabs
 
-const cast_button = ".scroll .grand"
+// A tab won't press a disabled button, as a person can. So they aim at its place on the paper.
+fn middle_of_cast(tab: BrowserTab) -> (F64, F64) {
+  (paper, button) = (tab.bounding_box(css(".scroll")), tab.bounding_box("Cast the plan"))
+  (button.x - paper.x + button.width / 2.0, button.y - paper.y + button.height / 2.0)
+}
 
-// These press where the button is, as a person can whether or not it's disabled.
 fn click_cast(tab: BrowserTab) {
-  tab.point_at(css(cast_button), 40.0, 20.0)
+  (x, y) = middle_of_cast(tab)
+  tab.point_at(css(".scroll"), x, y)
   tab.pointer_down()
   wait(200ms)
   tab.pointer_up()
 }
 
 fn tap_cast(tab: BrowserTab) {
-  tab.finger_down(css(cast_button), 40.0, 20.0, finger: 2)
+  (x, y) = middle_of_cast(tab)
+  tab.finger_down(css(".scroll"), x, y, finger: 2)
   wait(200ms)
   tab.finger_up(finger: 2)
 }
@@ -35,7 +41,7 @@ fn holding_the_last_step() -> BrowserTab {
 test "nothing is cast until a held step is put down, and the first try is kept" {
   set_time_limit(120s)
   tab = holding_the_last_step()
-  tab.press("space")
+  tab.press_in("Move Open the box", "space")
   cast(tab)
   expect stars_won(tab) == "3 of 3 stars"
 }
@@ -43,11 +49,74 @@ test "nothing is cast until a held step is put down, and the first try is kept" 
 test "a held step that's let go of by Escape goes back, and the plan is cast as it was" {
   set_time_limit(120s)
   tab = holding_the_last_step()
-  tab.press("escape")
+  tab.press_in("Move Open the box", "escape")
   cast(tab)
   expect verdict(tab) == "Not quite: 2 things aren't as they were."
   expect tab.texts(css(".steps .blocked small")) == [
     "Your step 3 was blocked. The box is shut.",
     "Your step 4 was blocked. The box is already shut.",
   ]
+}
+
+type Grip = keys | clicked_handle | tapped_handle | mouse | finger
+
+// Lifts the last step, takes it to the top, and doesn't put it down.
+fn hold(tab: BrowserTab, grip: Grip) {
+  (handle, top) = ("Move Open the box", css(".lines li", showing: "Unwind the wool"))
+  match grip {
+    :keys => carry(tab, open_box, "up", 2)
+    :clicked_handle | :tapped_handle => {
+      if grip == :clicked_handle { tab.click(handle) } else { tab.tap(handle) }
+      for _ in 0..2 { tab.press("up") }
+    }
+    :mouse => {
+      tab.hover(handle)
+      tab.pointer_down()
+      tab.point_at(top, 10.0, 0.0)
+    }
+    :finger => {
+      tab.finger_down(handle, 10.0, 10.0)
+      tab.finger_move(top, 10.0, 0.0)
+    }
+  }
+
+  wait(1s)
+}
+
+// The rows as they're drawn, from the top.
+fn showing(tab: BrowserTab) -> List<Text> {
+  (words, boxes) = (tab.texts(css(".line .words")), tab.bounding_boxes(css(".line .words")))
+  List.filled_by(words.size, at => at).sorted_by(at => boxes[at].y).map(at => words[at])
+}
+
+type Press = click | tap | enter
+
+test "however a step is held and the button is pressed, no order is cast that isn't showing" {
+  set_time_limit(120s)
+  grip = each(Grip.all)
+
+  // There's only one mouse.
+  press = each(Press.all.filter(press => not (grip == :mouse and press == :click)))
+  tab = plan_for_candle([unwind, snuff, open_box])
+  tab.focus("Cast the plan")
+  hold(tab, grip)
+  seen = showing(tab)
+  expect seen == [open_box, unwind, snuff].map(describe)
+
+  match press {
+    :click => click_cast(tab)
+    :tap => tap_cast(tab)
+    :enter => tab.press("enter")
+  }
+
+  expect tab.is_visible("Cast the plan") and showing(tab) == seen
+}
+
+test "a step that's held in its own place doesn't stop the plan from being cast" {
+  set_time_limit(120s)
+  tab = plan_for_candle([unwind, snuff])
+  carry(tab, snuff, "up", 1)
+  tab.press("down")
+  click_cast(tab)
+  expect tab.is_visible("Skip to the end") and showing(tab) == [unwind, snuff].map(describe)
 }
