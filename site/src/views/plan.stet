@@ -1,6 +1,6 @@
 // The player's plan: writing it, and seeing it acted out.
 import icons { Icon }
-import extra/sortable { Sortable }
+import extra/sortable
 import ../rules/round { Round }
 import ../rules/things { Spell }
 import ../rules/words { describe, explain }
@@ -20,6 +20,16 @@ pub action write_down(spell: Spell) {
 }
 
 pub view Plan(round: Round) {
+  live board = sortable.board(
+    [round.lines],
+    line => line.id,
+    line => describe(line.spell),
+    on.move: game.reorder(value),
+  )
+
+  // A step isn't moved until it's put down, so meanwhile the order that shows isn't the plan's.
+  is_moving = @board.planned is some(move) and move.to != move.from
+
   <hgroup>
     <h2>"Your plan"</h2>
     <p>"Pip cast {round.spell_count()} spells. You've written {round.lines.size}."</p>
@@ -30,13 +40,7 @@ pub view Plan(round: Round) {
         "Pick a thing from the spellbook, and choose the opposite of what Pip did to it. The last spell is a good place to start."
       </p>
     } else {
-      <Sortable
-        items={round.lines}
-        id={line => line.id}
-        name={line => describe(line.spell)}
-        label="Your plan"
-        on.move={game.reorder(value)}
-      >
+      <sortable.Column board={@board} index={0} label="Your plan">
         view row(line) {
           at = round.lines.find_where(other => other.id == line.id)
             else panic("a row is a line of the plan")
@@ -51,12 +55,12 @@ pub view Plan(round: Round) {
             </button>
           </div>
         }
-      </Sortable>
+      </sortable.Column>
     }
   </div>
   <button
     class="primary grand"
-    disabled={round.lines.is_empty()}
+    disabled={round.lines.is_empty() or is_moving}
     on.click={game.move_on(:planning)}
   >
     <Icon name={icons.wand_sparkles}/>
