@@ -69,6 +69,36 @@ pub fn carry(tab: BrowserTab, spell: Spell, key: Str, places: Int) {
   for _ in 0..places { tab.press(key) }
 }
 
+pub type Grip = keys | clicked_handle | tapped_handle | mouse | finger
+
+pub fn handle(at: Int) -> Text { css(".scroll li:nth-child({at + 1}) > button") }
+
+// Lifts a row of a plan or a maker's list, and takes it up the list without putting it down.
+pub fn hold(tab: BrowserTab, grip: Grip, from: Int, to: Int) {
+  list = css(".scroll ul")
+  y = tab.bounding_box(handle(to)).y - tab.bounding_box(list).y
+  match grip {
+    :keys => tab.press_in(handle(from), "space")
+    :clicked_handle => tab.click(handle(from))
+    :tapped_handle => tab.tap(handle(from))
+    :mouse => {
+      tab.hover(handle(from))
+      tab.pointer_down()
+      tab.point_at(list, 10.0, y)
+    }
+    :finger => {
+      tab.finger_down(handle(from), 10.0, 10.0)
+      tab.finger_move(list, 10.0, y)
+    }
+  }
+
+  if grip is not :mouse | :finger {
+    for _ in to..from { tab.press("up") }
+  }
+
+  wait(1s)
+}
+
 pub fn cast(tab: BrowserTab) {
   tab.click("Cast the plan")
   tab.click("Skip to the end")

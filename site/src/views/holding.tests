@@ -1,6 +1,8 @@
 // Casting while a step of the plan is being held.
 import test_tabs { BrowserTab, css, wait }
-import ../player { candle_in, carry, cast, plan_for_candle, snuff, stars_won, unwind, verdict }
+import ../player {
+  Grip, candle_in, carry, cast, hold, plan_for_candle, snuff, stars_won, unwind, verdict,
+}
 import ../rules/samples { open_box, shut_box }
 import ../rules/words { describe }
 
@@ -58,31 +60,6 @@ test "a held step that's let go of by Escape goes back, and the plan is cast as 
   ]
 }
 
-type Grip = keys | clicked_handle | tapped_handle | mouse | finger
-
-// Lifts the last step, takes it to the top, and doesn't put it down.
-fn hold(tab: BrowserTab, grip: Grip) {
-  (handle, top) = ("Move Open the box", css(".lines li", showing: "Unwind the wool"))
-  match grip {
-    :keys => carry(tab, open_box, "up", 2)
-    :clicked_handle | :tapped_handle => {
-      if grip == :clicked_handle { tab.click(handle) } else { tab.tap(handle) }
-      for _ in 0..2 { tab.press("up") }
-    }
-    :mouse => {
-      tab.hover(handle)
-      tab.pointer_down()
-      tab.point_at(top, 10.0, 0.0)
-    }
-    :finger => {
-      tab.finger_down(handle, 10.0, 10.0)
-      tab.finger_move(top, 10.0, 0.0)
-    }
-  }
-
-  wait(1s)
-}
-
 // The rows as they're drawn, from the top.
 fn showing(tab: BrowserTab) -> List<Text> {
   (words, boxes) = (tab.texts(css(".line .words")), tab.bounding_boxes(css(".line .words")))
@@ -99,7 +76,7 @@ test "however a step is held and the button is pressed, no order is cast that is
   press = each(Press.all.filter(press => not (grip == :mouse and press == :click)))
   tab = plan_for_candle([unwind, snuff, open_box])
   tab.focus("Cast the plan")
-  hold(tab, grip)
+  hold(tab, grip, from: 2, to: 0)
   seen = showing(tab)
   expect seen == [open_box, unwind, snuff].map(describe)
 
