@@ -38,8 +38,17 @@ view Listing(draft: Draft) {
     [draft.afternoon.timeline.spells],
     spell => spell,
     spell => describe(spell),
-    on.move: making.reorder(value),
+    on.move: put_down(value),
   )
+
+  // The board tells a screen reader of a drop before it's known whether the move is refused. Lifting
+  // the spell and dropping it where it still is puts that right, before any of it is drawn.
+  fn put_down(move: sortable.Move<Spell>) {
+    making.reorder(move)
+    if making.snag is not none {
+      for _ in 0..2 { @board.lift_by_handle(move.id) }
+    }
+  }
 
   afternoon = draft.afternoon
   count = afternoon.spells().size
