@@ -1,9 +1,10 @@
 import test_tabs { BrowserTab, css, wait }
 import ../player {
-  candle_in, caption, cast, choose, hour_hand, open_game, plan_for_candle, room_seen, snuff, unwind,
-  verdict, watch,
+  candle_in, caption, cast, choose, hour_hand, open_game, plan_for, plan_for_candle, room_seen,
+  snuff, unwind, verdict, watch,
 }
-import ../rules/samples { drain, fill, open_box, shut_box }
+import ../rules/samples { drain, fill, open_box, shut_box, tie }
+import ../rules/things { Spell }
 
 with test_tabs
 
@@ -64,6 +65,43 @@ test "a step that shuts a mess in is called spoiled, and its order isn't blamed"
     == ["2 undone", "0 blocked", "0 out of turn", "1 spoiled", "0 missing"]
   expect tab.attribute(css(".steps .spoiled .knot .glyph"), "d")
     == tab.attribute(css(".key .spoiled .glyph"), "d")
+}
+
+const wool_in = Spell.put_in(:wool, :box)
+
+test "a step is spoiled, and not out of turn, if a mess blocked the one before it" {
+  tab = plan_for_candle([unwind, snuff, open_box, wool_in, candle_in, shut_box])
+  cast(tab)
+  expect tab.texts(css(".extras small")) == ["Your step 4 made a new mess."]
+  expect tab.texts(css(".steps li:not(.undone) small")) == [
+    "Your step 5 was blocked. The wool is already in the box.",
+    "Your step 6 was in order, but an earlier mess spoiled it.",
+  ]
+  expect tab.texts(css(".key li"))
+    == ["3 undone", "1 blocked", "0 out of turn", "1 spoiled", "0 missing"]
+}
+
+test "a step can be spoiled by a mess that's on another thread" {
+  tab = plan_for("/?day=monday&seed=105", [fill, :put_in(:cup, :box), shut_box, tie])
+  cast(tab)
+  expect tab.texts(css(".extras small")) == ["Your step 1 made a new mess."]
+  expect tab.texts(css(".steps li:not(.undone) small")) == [
+    "Your step 2 was blocked. The cup is full, and would spill.",
+    "Your step 3 was in order, but an earlier mess spoiled it.",
+  ]
+  expect tab.texts(css(".key li"))
+    == ["1 undone", "1 blocked", "0 out of turn", "1 spoiled", "0 missing"]
+}
+
+test "a step is out of turn if what it waits for was missing or out of order, mess or no mess" {
+  plans: List<List<Spell>> = [
+    [unwind, open_box, candle_in, shut_box],
+    [open_box, candle_in, snuff, shut_box],
+    [unwind, snuff, open_box, wool_in, shut_box, candle_in],
+  ]
+  tab = plan_for_candle(each([], [drain]) + each(plans))
+  cast(tab)
+  expect tab.texts(css(".steps .mistimed b")) == ["Shut the box"]
 }
 
 test "each knot has the same sign as its entry in the key" {
