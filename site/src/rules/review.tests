@@ -1,5 +1,8 @@
 import ./generator { generate }
-import ./samples { drain, fewest_spells, fill, open_box, shoe_and_cup, shoe_out, shut_box, untie }
+import ./samples {
+  Recipe, draft_of, drain, every_spell, fewest_spells, fill, finished_draft, open_box, shoe_and_cup,
+  shoe_in, shoe_out, shut_box, untie,
+}
 import ./things { spells_for }
 import ./week { Day }
 
@@ -109,21 +112,95 @@ test "the review always agrees with the room" (day: Day, seed: u32, slips: List<
   for step in found.steps { expect (step.mark() == :missing) == not plan.has(step.spell) }
 }
 
+// One of the orders that win, which the swaps choose.
+fn winning_order(afternoon: Afternoon, swaps: [u8]) -> List<Spell> {
+  var plan = afternoon.undoing()
+  for swap in swaps {
+    at = swap % (plan.size - 1)
+    var swapped = plan
+    swapped.swap(at, at + 1)
+    if afternoon.is_undone_by(swapped) { plan = swapped }
+  }
+
+  plan
+}
+
+// With no day, it's an afternoon that a maker has taken as far as it goes.
+fn any_afternoon(day: Day?, seed: u32) -> Afternoon {
+  if day is some(chosen) { generate(chosen, seed) } else { finished_draft(seed).afternoon }
+}
+
 // Each pair says where a spell that the afternoon didn't call for goes, and which it is.
-test "no step of a plan that's in order is out of turn, unless one was blocked" (
-  day: Day,
+test "a plan that has each step once, in a winning order, has none out of turn" (
+  day: Day?,
   seed: u32,
+  swaps: List<u8>,
   additions: List<(u8, u8)>,
 ) {
-  afternoon = generate(day, seed)
-  var plan = afternoon.undoing()
-  uncalled_for =
-    day.things().flat_map(thing => spells_for(thing, day.things())).filter(it => not plan.has(it))
+  afternoon = any_afternoon(day, seed)
+  var plan = winning_order(afternoon, swaps)
+  uncalled_for = every_spell.filter(it => not plan.has(it))
   for (at, choice) in additions {
-    plan.insert(at % plan.size, uncalled_for[choice % uncalled_for.size])
-    found = review(afternoon, afternoon.attempt(plan))
-    expect found.count(:mistimed) == 0 or found.count(:blocked) > 0
+    // Most spells are blocked and do no harm, so half of these are chosen from those that work.
+    place = at % (plan.size + 1)
+    room = afternoon.attempt(plan).rooms[place]
+    working = uncalled_for.filter(it => room.allows(it))
+    choices = if choice % 2 == 0 and not working.is_empty() { working } else { uncalled_for }
+    plan.insert(place, choices[choice / 2 % choices.size])
+    expect review(afternoon, afternoon.attempt(plan)).count(:mistimed) == 0
   }
+}
+
+// The positions of the steps that this one has to wait for, however many others are in between.
+fn waits_for(steps: [Step], at: Int) -> List<Int> {
+  var found: List<Int> = [at]
+  for above in reverse 0..at {
+    if found.any(below => steps[above].spell.depends_on(steps[below].spell)) { found.push(above) }
+  }
+
+  found[1..]
+}
+
+// Checks each step that worked but undid nothing.
+fn expect_fair_blame(found: Review) {
+  for at, step in found.steps {
+    cast = step.cast else continue
+    if cast.fate is not :stray | :detour { continue }
+    awaited = waits_for(found.steps, at).map(above => found.steps[above])
+    has_waited = awaited.all(other => other.cast is some(first) and first.at < cast.at)
+    has_mess = found.extras.any(other => other.at < cast.at and other.fate is :stray | :detour)
+    if not has_waited or not has_mess { expect step.mark() == :mistimed }
+    if has_waited and awaited.all(other => other.mark() is :undone | :spoiled) {
+      expect step.mark() == :spoiled
+    }
+  }
+}
+
+test "a step is spoiled only after a mess and its own turn, and is if all before it went well" (
+  day: Day?,
+  seed: u32,
+  slips: List<Slip>,
+) {
+  afternoon = any_afternoon(day, seed)
+  var plan = afternoon.undoing()
+  for slip in slips {
+    plan = slipped(day else :sunday, plan, [slip])
+    expect_fair_blame(review(afternoon, afternoon.attempt(plan)))
+  }
+}
+
+// Shutting the basket too soon leaves the box empty, though nothing on the box's thread was early.
+test "a step isn't spoiled by another that came out of turn, with no mess to point to" {
+  (open_basket, shut_basket) = (Spell.turn(:basket, true), Spell.turn(:basket, false))
+  (unpack, pack) = (Spell.take_out(:shoe, :basket), Spell.put_in(:shoe, :basket))
+  afternoon = draft_of(Recipe {
+    arranging: [shoe_in, shut_box],
+    spells: [open_box, shoe_out, open_basket, pack, shut_basket],
+  }).afternoon
+
+  found =
+    review(afternoon, afternoon.attempt([open_basket, shut_basket, unpack, shoe_in, shut_box]))
+  expect found.extras.is_empty() and marks(found).has((shut_box, :mistimed))
 }
 
 // The search is slow, so this keeps to a small room and a few slips.
