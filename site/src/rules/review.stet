@@ -18,11 +18,12 @@ pub type Fate = undid | blocked(obstacle: Obstacle) | stray | detour
 // A spell of the plan, and its position there.
 pub data Cast { at: Int, spell: Spell, fate: Fate }
 
-// A spell that the afternoon called for, and the player's try at it if they remembered it. A try is
-// early if it didn't wait for a step above it on one of its threads.
-pub data Step { spell: Spell, cast: Cast?, is_early: Bool = false }
+// A spell that the afternoon called for, and the player's try at it if they remembered it. A try
+// that undid nothing is excused if it was in order, and came after a mess that could be to blame.
+pub data Step { spell: Spell, cast: Cast?, is_excused: Bool = false }
 
-// A try that works can still undo nothing. Either it was early, or a new mess was in its way.
+// A try that works can still undo nothing. Either a new mess was in its way, or the order was
+// wrong.
 pub table Mark | label: Str {
   undone       | "undone"
   blocked      | "blocked"
@@ -40,13 +41,14 @@ pub fn Step.mark(self) -> Mark {
   match cast.fate {
     :undid => :undone
     :blocked(_) => :blocked
-    :stray | :detour => if @is_early { :mistimed } else { :spoiled }
+    :stray | :detour => if @is_excused { :spoiled } else { :mistimed }
   }
 }
 
 // Whether this step had yet to have its turn, when a try that has to wait for it was cast.
 fn Step.holds_up(self, later: Cast) -> Bool {
-  has_had_its_turn = @mark() is :undone | :spoiled and @cast is some(cast) and cast.at < later.at
+  has_had_its_turn =
+    @cast is some(cast) and cast.at < later.at and (cast.fate == :undid or @is_excused)
   @spell.depends_on(later.spell) and not has_had_its_turn
 }
 
@@ -117,14 +119,34 @@ pub fn review(afternoon: Afternoon, attempt: Timeline) -> Review {
     }
   }
 
-  // A step is only called out of turn if one above it on a thread hadn't had its turn, and is only
-  // called spoiled if they all had.
-  claim is_fair_about_order(result.steps)
+  // A step is called spoiled if one of the other steps had worked before it, and every step above
+  // it on a thread had had its turn. Otherwise it's called out of turn.
+  claim is_fair_about_order(result.steps, result.extras)
 
   tangle = untangle(afternoon, attempt)
   proof is_clear_at_noon(tangle)
   proof wastes_nothing(tangle.casts, attempt)
-  tangle.lay_out()
+  var found = tangle.lay_out()
+  found.excuse()
+  found
+}
+
+// This waits for the whole layout, since only then is it known which spells are the other steps.
+fn Review.excuse(edit self) {
+  proved require every cast in @extras { cast.fate != :undid }
+  proved require every step in @steps {
+    if step.cast is some(cast) { cast.spell == step.spell }
+  }
+
+  claim is_fair_about_order(@steps, @extras)
+
+  for at in 0..@steps.size {
+    invariant is_fair_about_order(@steps[..at], @extras)
+
+    @steps[at].is_excused = @steps[at].cast is some(cast)
+      and @extras.any(other => other.at < cast.at and other.fate is :stray | :detour)
+      and not @steps[..at].any(above => above.holds_up(cast))
+  }
 }
 
 // How many spells each room of the attempt is from noon.
@@ -221,7 +243,6 @@ fn untangle(afternoon: Afternoon, attempt: Timeline) -> Tangle {
 // The steps that were undone come first. Each of the rest is matched with the first try at it.
 fn Tangle.lay_out(self) -> Review {
   claim is_faultless(result) == @spells.is_empty()
-  claim is_fair_about_order(result.steps)
   claim result.solution() == undone(@casts) + backward(@spells[..@afternoon_left()])
   claim every at in 0..@casts.size { times_shown(result.steps, result.extras, at) == 1 }
   claim every cast in result.extras { @casts.has(cast) and cast.fate != :undid }
@@ -247,13 +268,10 @@ fn Tangle.lay_out(self) -> Review {
     invariant (every step in steps { step.mark() == :undone }) == (done == @afternoon_left())
     invariant if done == @afternoon_left() { extras == @casts.filter(cast => cast.fate != :undid) }
     invariant every at in 0..@casts.size { times_shown(steps, extras, at) == 1 }
-    invariant is_fair_about_order(steps)
 
     spell = left.opposite()
     if extras.find_where(cast => cast.spell == spell) is some(at) {
-      cast = extras.remove(at)
-      is_early = steps.any(above => above.holds_up(cast))
-      steps.push(Step { spell, cast, is_early })
+      steps.push(Step { spell, cast: extras.remove(at) })
     } else {
       steps.push(Step { spell, cast: none })
     }
@@ -320,18 +338,29 @@ spec fn is_faultless(found: Review) -> Bool {
     and every cast in found.extras { cast.fate != :stray }
 }
 
-spec fn is_fair_about_order(steps: [Step]) -> Bool {
+spec fn is_fair_about_order(steps: [Step], extras: [Cast]) -> Bool {
   every at, step in steps {
-    if step.mark() is :mistimed | :spoiled {
-      (step.mark() == :mistimed) == jumps_the_queue(step, steps[..at])
+    is_in_turn = follows_a_mess(step, extras) and not jumps_the_queue(step, steps[..at])
+    match step.mark() {
+      :spoiled => is_in_turn
+      :mistimed => not is_in_turn
+      :blocked => step.is_excused == is_in_turn
+      :undone | :missing => true
     }
+  }
+}
+
+spec fn follows_a_mess(step: Step, extras: [Cast]) -> Bool {
+  any other in extras {
+    other.fate is not :blocked(_) and step.cast is some(cast) and other.at < cast.at
   }
 }
 
 spec fn jumps_the_queue(step: Step, above: [Step]) -> Bool {
   any other in above {
     other.spell.depends_on(step.spell)
-      and (other.mark() is :missing | :blocked | :mistimed
+      and (other.mark() is :missing | :mistimed
+        or (other.mark() == :blocked and not other.is_excused)
         or (other.cast is some(first) and step.cast is some(second) and first.at >= second.at))
   }
 }
