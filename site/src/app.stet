@@ -13,6 +13,7 @@ import ./views/help { Help }
 import ./views/home { Home }
 import ./views/maker { Maker }
 import ./views/plan { CastingControls, Plan, PlanInProgress }
+import ./views/share { BrowserCopier, Copier }
 import ./views/spellbook { Spellbook }
 import ./views/theater { Theater }
 import ./views/verdict { Verdict }
@@ -20,7 +21,7 @@ import ./views/watching { ReadyControls, VanishingInk, WatchingControls }
 
 const config = site.Config { base: "./" }
 
-with Speaker = BrowserSpeaker {}
+with Speaker = BrowserSpeaker {}, Copier = BrowserCopier {}
 
 // Stars are only saved at the end of a cast.
 claim before saved.record(_, _) { Round.move_on(from: :casting) returned true }

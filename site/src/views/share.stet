@@ -6,6 +6,19 @@ import ../rules/afternoon { Afternoon }
 import ../rules/code { encode }
 import ../rules/round { Author, Round }
 
+// It's a port so that a test can deny the page the clipboard.
+pub port Copier {
+  write(text: Text) within forever -> copied | refused
+}
+
+pub data BrowserCopier {}
+
+pub BrowserCopier is Copier {
+  fn write(self, text: Text) -> Copier.write {
+    if await Clipboard.write(text) { :copied } else { :refused }
+  }
+}
+
 pub view ShareButton(round: Round) {
   <button on.click={await copy_link(round.author, round.afternoon)}>
     <Icon name={icons.link}/>
@@ -20,7 +33,7 @@ pub fn copy_link(author: Author, afternoon: Afternoon) {
   }
 
   link = "{window.location.origin}{window.location.pathname}?{query}"
-  if await Clipboard.write(link) {
+  if await Copier.write(link) is :copied {
     toasts.show("Copied a link to this very afternoon.", kind: :success)
   } else {
     toasts.show("The link couldn't be copied. It's {link}", duration: 0s)
