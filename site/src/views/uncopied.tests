@@ -1,7 +1,10 @@
 // The notice that gives a link which the browser wouldn't copy.
 import test_tabs { BoundingBox, BrowserTab, css, wait }
-import ../player { choose, make, stars_won }
-import ../rules/samples { Recipe, drain, light, shut_box, tie, wake, wind }
+import ../player { cast, choose, make, open_game, snuff, stars_won }
+import ../rules/samples {
+  Recipe, all_the_mischief, boxed_shoe, boxed_shoe_code, drain, light, mischief_code, shut_box, tie,
+  wake, wind,
+}
 import ./share { Copier }
 
 data DeniedCopier {}
@@ -57,4 +60,59 @@ test "a link that can't be copied can be read, and doesn't keep the friend from 
   tab.tap("Cast the plan")
   tab.click("Skip to the end")
   expect stars_won(tab) == "3 of 3 stars"
+}
+
+// On each screen it's asked for twice, as someone would who had missed the first answer.
+fn expect_harmless(tab: BrowserTab, button: Str, query: Str) {
+  for (width, height) in [(260, 533), (320, 640), (390, 800), (800, 390), (1280, 800)] {
+    tab.resize(width, height)
+    for _ in 0..2 { tab.click(button) }
+    expect tab.count(css(notice)) == 1
+    expect_readable(tab, query, width, height)
+    (box, cross) = (tab.bounding_box(css(notice)), tab.bounding_box("Dismiss"))
+    expect tab.bounding_boxes(css("button")).filter(other => other.overlaps(box)) == [cross]
+    tab.tap("Dismiss")
+    expect tab.count(css(notice)) == 0
+  }
+}
+
+test "on any screen, a maker's longest link can be read, and covers no button" {
+  set_time_limit(120s)
+  expect_harmless(make(all_the_mischief), "Copy the link", "made={mischief_code}")
+}
+
+test "on any screen, a dare's link can be read, covers no button, and goes with the verdict" {
+  set_time_limit(120s)
+  query = each("made={mischief_code}", "day=wednesday&seed=4294967295")
+  tab = open_game("/?{query}")
+  tab.click("Watch the afternoon")
+  wait(50s)
+  choose(tab, snuff)
+  cast(tab)
+  expect_harmless(tab, "Dare a friend", query)
+  tab.click("Dare a friend")
+  tab.click("Mend the plan")
+  expect tab.count(css(notice)) == 0
+}
+
+test "the notice stays until the list changes, and so never gives the link of another list" {
+  set_time_limit(120s)
+  tab = make(Recipe { spells: boxed_shoe.spells[..3] })
+  tab.click("Copy the link")
+  wait(1m)
+  expect tab.count(css(notice)) == 1
+  choose(tab, light)
+  expect tab.count(css(notice)) == 0
+  tab.click("Copy the link")
+  expect tab.has_text(css(notice), "/?made={boxed_shoe_code}")
+}
+
+test "the notice goes if another try copies the link" {
+  tab = make(boxed_shoe)
+  tab.click("Copy the link")
+  expect tab.count(css(notice)) == 1
+  Copier.write.answer_next(:copied)
+  tab.click("Copy the link")
+  expect tab.is_visible("Copied a link to this very afternoon.")
+  expect not tab.has_text(css("body"), "couldn't be copied")
 }
