@@ -8,7 +8,7 @@ import ../rules/words { describe }
 import ../scene/picture { SpellPicture }
 import ../state/game
 import ../state/making
-import ./share { copy_link }
+import ./share { Uncopied, link_to }
 import ./sight { KeepInSight }
 
 pub view MakeButton() {
@@ -40,6 +40,7 @@ view Listing(draft: Draft) {
     spell => describe(spell),
     on.move: put_down(value),
   )
+  live link = link_to(:friend, draft.afternoon)
 
   // The board tells a screen reader of a drop before it's known whether the move is refused. Lifting
   // the spell and dropping it where it still is puts that right, before any of it is drawn.
@@ -50,9 +51,8 @@ view Listing(draft: Draft) {
     }
   }
 
-  afternoon = draft.afternoon
-  count = afternoon.spells().size
-  is_ready = can_be_shared(afternoon)
+  count = draft.spells().size
+  is_ready = can_be_shared(draft.afternoon)
 
   // A spell isn't moved until it's put down, so meanwhile a friend wouldn't get the order that
   // shows.
@@ -78,7 +78,7 @@ view Listing(draft: Draft) {
     <button
       class="primary"
       disabled={not can_pass_on}
-      on.click={await copy_link(:friend, afternoon)}
+      on.click={await @link.share()}
     >
       <Icon name={icons.link}/>
       "Copy the link"
@@ -88,6 +88,7 @@ view Listing(draft: Draft) {
       "Hand it over"
     </button>
   </div>
+  <Uncopied link={@link}/>
   if count == 0 {
     <div class="blank">
       <p>"Each spell that you choose now is written down here."</p>

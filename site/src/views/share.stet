@@ -20,22 +20,51 @@ pub BrowserCopier is Copier {
 }
 
 pub view ShareButton(round: Round) {
-  <button on.click={await copy_link(round.author, round.afternoon)}>
+  live link = link_to(round.author, round.afternoon)
+
+  <button on.click={await @link.share()}>
     <Icon name={icons.link}/>
     "Dare a friend"
   </button>
+  <Uncopied link={@link}/>
 }
 
-pub fn copy_link(author: Author, afternoon: Afternoon) {
-  query = match author {
-    :pip(day, seed) => "day={day.name}&seed={seed}"
-    :friend => "made={encode(afternoon)}"
+pub helper link_to(author: Author, afternoon: Afternoon) {
+  // If the browser wouldn't copy the link, this is it.
+  pub var uncopied: Text? = none
+
+  task forget_old_link {
+    restart on afternoon
+
+    dismiss()
   }
 
-  link = "{window.location.origin}{window.location.pathname}?{query}"
-  if await Copier.write(link) is :copied {
-    toasts.show("Copied a link to this very afternoon.", kind: :success)
-  } else {
-    toasts.show("The link couldn't be copied. It's {link}", duration: 0s)
+  pub fn share() {
+    query = match author {
+      :pip(day, seed) => "day={day.name}&seed={seed}"
+      :friend => "made={encode(afternoon)}"
+    }
+
+    address = "{window.location.origin}{window.location.pathname}?{query}"
+    if await Copier.write(address) is :copied {
+      dismiss()
+      toasts.show("Copied a link to this very afternoon.", kind: :success)
+    } else {
+      @uncopied = address
+      Window.scroll_into_view("uncopied")
+    }
+  }
+
+  pub fn dismiss() { @uncopied = none }
+}
+
+// It has to stay while the link is written down, so it isn't a toast, which would cover the
+// buttons.
+pub view Uncopied(link: link_to) {
+  if link.uncopied is some(address) {
+    <div id="uncopied" class="uncopied light">
+      <p role="alert">"The link couldn't be copied. It's " <b>{address}</b></p>
+      <button on.click={link.dismiss()}><Icon name={icons.x}/>"Dismiss"</button>
+    </div>
   }
 }

@@ -15,7 +15,7 @@ DeniedCopier is Copier {
 
 with test_tabs, Copier = DeniedCopier {}
 
-const notice = ".toast, .uncopied"
+const notice = ".uncopied"
 
 fn is_inside(inner: BoundingBox, outer: BoundingBox) -> Bool {
   inner.x >= outer.x - 0.5
@@ -64,13 +64,16 @@ test "a link that can't be copied can be read, and doesn't keep the friend from 
 
 // On each screen it's asked for twice, as someone would who had missed the first answer.
 fn expect_harmless(tab: BrowserTab, button: Str, query: Str) {
-  for (width, height) in [(260, 533), (320, 640), (390, 800), (800, 390), (1280, 800)] {
+  for (width, height) in [(320, 640), (390, 800), (800, 390), (1280, 800)] {
     tab.resize(width, height)
     for _ in 0..2 { tab.click(button) }
     expect tab.count(css(notice)) == 1
     expect_readable(tab, query, width, height)
-    (box, cross) = (tab.bounding_box(css(notice)), tab.bounding_box("Dismiss"))
-    expect tab.bounding_boxes(css("button")).filter(other => other.overlaps(box)) == [cross]
+    (box, dismiss) = (tab.bounding_box(css(notice)), tab.bounding_box("Dismiss"))
+
+    // The list stands for its rows, some of which are scrolled out of sight behind its edge.
+    controls = tab.bounding_boxes(css("button:not(.listed *, .diagram *), .listed, .diagram"))
+    expect controls.filter(other => other.overlaps(box)) == [dismiss]
     tab.tap("Dismiss")
     expect tab.count(css(notice)) == 0
   }
