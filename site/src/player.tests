@@ -1,5 +1,5 @@
 // What a player does and sees, for the page tests to share.
-import test_tabs { BrowserTab, css, open_tab, role, wait }
+import test_tabs { BoundingBox, BrowserTab, css, open_tab, role, wait }
 import ./rules/samples { Recipe }
 import ./rules/things { Spell }
 import ./rules/words { describe }
@@ -129,4 +129,11 @@ pub fn copied_address(tab: BrowserTab) -> Text {
   link = tab.copied() else ""
   expect link.starts_with("http")
   "/{link.cut_last('/').1 else ""}"
+}
+
+pub fn is_inside(inner: BoundingBox, outer: BoundingBox) -> Bool {
+  inner.x >= outer.x - 0.5
+    and inner.y >= outer.y - 0.5
+    and inner.x + inner.width <= outer.x + outer.width + 0.5
+    and inner.y + inner.height <= outer.y + outer.height + 0.5
 }

@@ -1,6 +1,6 @@
 // The notice that gives a link which the browser wouldn't copy.
 import test_tabs { BoundingBox, BrowserTab, css, wait }
-import ../player { cast, choose, make, open_game, snuff, stars_won }
+import ../player { cast, choose, is_inside, make, open_game, snuff, stars_won }
 import ../rules/samples {
   Recipe, all_the_mischief, boxed_shoe, boxed_shoe_code, drain, light, mischief_code, shut_box, tie,
   wake, wind,
@@ -16,13 +16,6 @@ DeniedCopier is Copier {
 with test_tabs, Copier = DeniedCopier {}
 
 const notice = ".uncopied"
-
-fn is_inside(inner: BoundingBox, outer: BoundingBox) -> Bool {
-  inner.x >= outer.x - 0.5
-    and inner.y >= outer.y - 0.5
-    and inner.x + inner.width <= outer.x + outer.width + 0.5
-    and inner.y + inner.height <= outer.y + outer.height + 0.5
-}
 
 fn expect_readable(tab: BrowserTab, query: Str, width: Int, height: Int) {
   window = BoundingBox { x: 0.0, y: 0.0, width: F64(width), height: F64(height) }
