@@ -15,7 +15,7 @@ test "each picture is over its thread and clear of the rest, on any screen" with
   wait(30s)
   choose(tab, snuff)
   cast(tab)
-  for width in [320, 390, 1024, 1280] {
+  for width in [260, 320, 390, 1024, 1280] {
     tab.resize(width, 800)
     pictures = tab.bounding_boxes(css(".spools .picture"))
     threads = tab.bounding_boxes(css(".steps li:first-child .above"))

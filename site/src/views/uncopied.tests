@@ -57,7 +57,7 @@ test "a link that can't be copied can be read, and doesn't keep the friend from 
 
 // On each screen it's asked for twice, as someone would who had missed the first answer.
 fn expect_harmless(tab: BrowserTab, button: Str, query: Str) {
-  for (width, height) in [(320, 640), (390, 800), (800, 390), (1280, 800)] {
+  for (width, height) in [(260, 533), (320, 640), (390, 800), (800, 390), (1280, 800)] {
     tab.resize(width, height)
     for _ in 0..2 { tab.click(button) }
     expect tab.count(css(notice)) == 1
