@@ -72,3 +72,13 @@ h3 { margin: 0.7rem 0.3rem 0.1rem; padding-top: 0.6rem; border-top: 1px solid va
   .diagram { flex: none; overflow: visible; --gap: clamp(1.25rem, 9rem / var(--threads), 2.2rem) }
   .spools { position: static; background: none }
 }
+
+/* With large text, the threads keep to a share of the paper, and each button goes under its words. */
+@media (width < 22rem) {
+  .diagram { margin-inline: -1rem; padding-inline: 0.4rem; --gap: min(0.57 * (100vw - 2rem) / var(--threads), 2.2rem) }
+  .staggered span { --picture-size: min(2 * var(--gap) - 0.3rem, 1.75rem) }
+  .steps li { display: grid; grid-template: 1fr auto / auto minmax(0, 1fr); gap: 0 0.15rem }
+  .strip { grid-row: span 2 }
+  .steps .replay { justify-self: start; margin: 0 0 0.4rem }
+  .note { overflow-wrap: anywhere }
+}
