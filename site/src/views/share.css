@@ -13,7 +13,7 @@
 }
 
 /* One tap selects the whole link. */
-.uncopied b { font-weight: 600; overflow-wrap: anywhere; user-select: all }
+.uncopied b { display: inline-block; font-weight: 600; overflow-wrap: anywhere; user-select: all }
 
 /* It's in the middle, since a maker's list moves up as it goes, and has its crosses at the side. */
 .uncopied button { justify-self: center; min-height: 2.75rem; border-color: transparent; background: var(--paper-shade); color: inherit }
