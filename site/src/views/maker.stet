@@ -42,8 +42,8 @@ view Listing(draft: Draft) {
   )
   live link = link_to(:friend, draft.afternoon)
 
-  // The board tells a screen reader of a drop before it's known whether the move is refused. Lifting
-  // the spell and dropping it where it still is puts that right, before any of it is drawn.
+  // The board tells a screen reader of a drop before it's known whether the move is refused.
+  // Lifting the spell and dropping it where it still is puts that right, before any of it is drawn.
   fn put_down(move: sortable.Move<Spell>) {
     making.reorder(move)
     if making.snag is not none {
@@ -75,11 +75,7 @@ view Listing(draft: Draft) {
       <Icon name={icons.eraser}/>
       "Rub out the last spell"
     </button>
-    <button
-      class="primary"
-      disabled={not can_pass_on}
-      on.click={await @link.share()}
-    >
+    <button class="primary" disabled={not can_pass_on} on.click={await @link.share()}>
       <Icon name={icons.link}/>
       "Copy the link"
     </button>

@@ -1,8 +1,8 @@
 // Striking out and moving the spells of a maker's list.
 import test_tabs { BrowserTab, css, wait }
 import ../player {
-  caption, carry, cast, choose, copied_address, first_room, hour_hand, listed, make, open_game, plan_for,
-  room_seen, snuff, stars_won, unwind, watch,
+  caption, carry, cast, choose, copied_address, first_room, hour_hand, listed, make, open_game,
+  plan_for, room_seen, snuff, stars_won, unwind, watch,
 }
 import ../rules/samples {
   Recipe, all_the_mischief, boxed_shoe, drain, hidden_cat, light, open_box, packed_wool, shoe_in,
