@@ -1,9 +1,9 @@
 import test_tabs { css, open_tab, wait }
 import ./player {
-  candle_in, caption, cast, choose, open_game, place_of, plan_for_candle, room_seen, snuff, verdict,
-  watch,
+  caption, cast, choose, open_game, place_of, plan_for_candle, room_seen, verdict, watch,
 }
-import ./rules/things { Spell, Thing, spells_for }
+import ./rules/samples { candle_in, every_spell, snuff }
+import ./rules/things { Spell }
 import ./rules/week { Day }
 import ./rules/words { describe }
 
@@ -154,7 +154,6 @@ test "on a phone, nothing is too wide, and the room is in view when a plan is ca
 // The player reads each caption, and knows nothing else about the afternoon.
 test "a player with a perfect memory wins the whole week" {
   set_time_limit(120s)
-  spells = Thing.all.flat_map(thing => spells_for(thing, Thing.all))
   tab = open_game()
   tab.set_frame_rate(4)
   tab.click("Play Monday")
@@ -165,7 +164,8 @@ test "a player with a perfect memory wins the whole week" {
     seen = watch(tab)
     lengths.push(seen.size)
     for line in reverse seen {
-      spell = spells.first_where(it => "{describe(it)}." == line) else panic("no spell is {line}")
+      spell =
+        every_spell.first_where(it => "{describe(it)}." == line) else panic("no spell is {line}")
       choose(tab, spell.opposite())
     }
 

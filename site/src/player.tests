@@ -1,6 +1,6 @@
 // What a player does and sees, for the page tests to share.
 import test_tabs { BoundingBox, BrowserTab, css, open_tab, role, wait }
-import ./rules/samples { Recipe }
+import ./rules/samples { Recipe, candle_in, open_box, shut_box, snuff, unwind }
 import ./rules/things { Spell }
 import ./rules/words { describe }
 
@@ -48,9 +48,8 @@ pub fn hour_hand(tab: BrowserTab) -> Text { tab.attribute(css(".hour-hand"), "tr
 // the box, takes out the candle, shuts the box and lights the candle.
 pub const candle_afternoon = "/?day=wednesday&seed=0"
 
-pub const unwind = Spell.turn(:wool, false)
-pub const snuff = Spell.turn(:candle, false)
-pub const candle_in = Spell.put_in(:candle, :box)
+// It wins with no spell wasted, though it isn't the exact reverse.
+pub const candle_win: List<Spell> = [unwind, open_box, snuff, candle_in, shut_box]
 
 // Watches the candle's afternoon, and writes this plan for it.
 pub fn plan_for_candle(plan: [Spell]) -> BrowserTab { plan_for(candle_afternoon, plan) }

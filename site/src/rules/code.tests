@@ -1,6 +1,6 @@
 import ./room { practice_room }
 import ./samples {
-  all_the_mischief, boxed_shoe, boxed_shoe_code, draft_of, every_spell, finished_draft, hidden_cat,
+  all_the_mischief, boxed_shoe, boxed_shoe_code, draft_of, finished_draft, hidden_cat,
   hidden_cat_code, mischief_code,
 }
 

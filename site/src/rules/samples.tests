@@ -1,4 +1,4 @@
-// Afternoons that are written by hand, and a slow search, for other tests to share.
+// Spells and afternoons that are written by hand, and a slow search, for other tests to share.
 import random
 import ./afternoon { Afternoon }
 import ./draft { Draft }
@@ -7,12 +7,19 @@ import ./things { Spell, Thing, spells_for }
 
 pub const tie = Spell.turn(:shoe, true)
 pub const untie = Spell.turn(:shoe, false)
+pub const wind = Spell.turn(:wool, true)
+pub const unwind = Spell.turn(:wool, false)
 pub const fill = Spell.turn(:cup, true)
 pub const drain = Spell.turn(:cup, false)
+pub const light = Spell.turn(:candle, true)
+pub const snuff = Spell.turn(:candle, false)
+pub const wake = Spell.turn(:cat, true)
 pub const open_box = Spell.turn(:box, true)
 pub const shut_box = Spell.turn(:box, false)
 pub const shoe_in = Spell.put_in(:shoe, :box)
 pub const shoe_out = Spell.take_out(:shoe, :box)
+pub const wool_in = Spell.put_in(:wool, :box)
+pub const candle_in = Spell.put_in(:candle, :box)
 
 pub fn afternoon_of(spells: [Spell]) -> Afternoon {
   var afternoon = Afternoon(Room())
@@ -22,10 +29,6 @@ pub fn afternoon_of(spells: [Spell]) -> Afternoon {
 
 // The shoe ends up tied and shut in the box. The cup has nothing to do with either.
 pub fn shoe_and_cup() -> Afternoon { afternoon_of([tie, open_box, fill, shoe_in, shut_box]) }
-
-pub const light = Spell.turn(:candle, true)
-pub const wind = Spell.turn(:wool, true)
-pub const wake = Spell.turn(:cat, true)
 
 // What a maker chooses before starting the clock, and after.
 pub data Recipe { arranging: List<Spell> = [], spells: List<Spell> }
@@ -39,6 +42,15 @@ pub const packed_wool = Recipe {
 pub const hidden_cat = Recipe {
   arranging: [light, light.opposite(), :put_in(:cat, :box), shut_box],
   spells: [open_box, :take_out(:cat, :box), :turn(:cat, true)],
+}
+
+// From the practice room, this leaves no mischief to do.
+pub const nested_box = Recipe {
+  spells: [
+    tie, wind, drain, light, :turn(:umbrella, false), wake, shut_box,
+    :turn(:basket, true), :put_in(:box, :basket), :turn(:basket, false),
+    :turn(:trunk, true), :put_in(:basket, :trunk), :turn(:trunk, false),
+  ],
 }
 
 // The umbrella is unpacked from all three containers, and the cup is packed in its place.

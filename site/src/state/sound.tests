@@ -1,6 +1,6 @@
 import test_tabs { wait }
-import ../player { candle_afternoon, candle_in, choose, open_game, snuff, unwind, verdict, watch }
-import ../rules/samples { open_box, shut_box }
+import ../player { candle_afternoon, choose, open_game, verdict, watch }
+import ../rules/samples { candle_in, open_box, shut_box, snuff, unwind }
 import ../rules/tunes { blocked_tune, tune, winning_tune }
 
 data DeafSpeaker {}

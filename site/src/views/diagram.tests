@@ -1,9 +1,9 @@
 import test_tabs { BrowserTab, css, wait }
 import ../player {
-  candle_in, caption, cast, choose, hour_hand, open_game, plan_for, plan_for_candle, room_seen,
-  snuff, unwind, verdict, watch,
+  candle_win, caption, cast, choose, hour_hand, open_game, plan_for, plan_for_candle, room_seen,
+  verdict, watch,
 }
-import ../rules/samples { drain, fill, open_box, shut_box, tie }
+import ../rules/samples { candle_in, drain, fill, open_box, shut_box, snuff, tie, unwind, wool_in }
 import ../rules/things { Spell }
 
 with test_tabs
@@ -66,8 +66,6 @@ test "a step that shuts a mess in is called spoiled, and its order isn't blamed"
   expect tab.attribute(css(".steps .spoiled .knot .glyph"), "d")
     == tab.attribute(css(".key .spoiled .glyph"), "d")
 }
-
-const wool_in = Spell.put_in(:wool, :box)
 
 test "a step is spoiled, and not out of turn, if a mess blocked the one before it" {
   tab = plan_for_candle([unwind, snuff, open_box, wool_in, candle_in, shut_box])
@@ -176,7 +174,7 @@ test "each knot is on its own thing's thread, under that thing's picture" {
 }
 
 test "a clean win is drawn in the player's order, with nothing left over" {
-  tab = plan_for_candle([unwind, open_box, snuff, candle_in, shut_box])
+  tab = plan_for_candle(candle_win)
   cast(tab)
   expect tab.texts(css(".steps .undone b")) == [
     "Unwind the wool",

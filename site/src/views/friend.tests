@@ -1,11 +1,11 @@
 // Following a link to a friend's afternoon, and playing it.
-import test_tabs { BrowserTab, css, role, wait }
+import test_tabs { css, role, wait }
 import ../player {
-  caption, cast, choose, open_game, plan_for, room_seen, snuff, stars_won, verdict, watch,
+  caption, cast, choose, open_game, plan_for, room_seen, stars_won, verdict, watch,
 }
 import ../rules/samples {
   all_the_mischief, boxed_shoe_code, drain, fill, hidden_cat_code, mischief_code, open_box,
-  shoe_out, shut_box, untie,
+  shoe_out, shut_box, snuff, untie,
 }
 import ../rules/things { Spell }
 

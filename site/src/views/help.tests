@@ -1,6 +1,6 @@
 import test_tabs { css, wait }
-import ../player { candle_afternoon, caption, make, open_game, plan_for_candle, snuff, verdict }
-import ../rules/samples { boxed_shoe }
+import ../player { candle_afternoon, caption, make, open_game, plan_for_candle, verdict }
+import ../rules/samples { boxed_shoe, snuff }
 
 with test_tabs
 

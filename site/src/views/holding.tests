@@ -1,9 +1,7 @@
 // Casting while a step of the plan is being held.
 import test_tabs { BrowserTab, css, wait }
-import ../player {
-  Grip, candle_in, carry, cast, hold, plan_for_candle, snuff, stars_won, unwind, verdict,
-}
-import ../rules/samples { open_box, shut_box }
+import ../player { Grip, carry, cast, hold, plan_for_candle, stars_won, verdict }
+import ../rules/samples { candle_in, open_box, shut_box, snuff, unwind }
 import ../rules/words { describe }
 
 with test_tabs

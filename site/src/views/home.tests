@@ -1,10 +1,7 @@
 import test_tabs { css, role, wait }
-import ../player {
-  candle_in, cast, choose, open_game, plan_for_candle, snuff, unwind, verdict, watch,
-}
+import ../player { candle_win, cast, choose, open_game, plan_for_candle, verdict, watch }
 import ../rules/generator { generate }
-import ../rules/samples { open_box, shut_box }
-import ../rules/things { Spell }
+import ../rules/samples { unwind }
 
 with test_tabs
 
@@ -19,22 +16,20 @@ test "the week's list gives each day its spells and its news, and Thursday bring
 }
 
 test "a win's stars are kept, and a worse win doesn't lower them" {
-  tab = plan_for_candle([unwind, open_box, snuff, candle_in, shut_box])
+  tab = plan_for_candle(candle_win)
   cast(tab)
   tab.reload()
   expect tab.is_visible("Wednesday, 5 spells, 3 of 3 stars") and tab.is_visible("3 of 21 stars")
 
-  again = plan_for_candle([unwind, unwind, open_box, snuff, candle_in, shut_box])
+  again = plan_for_candle([unwind] + candle_win)
   cast(again)
   again.click("The week")
   expect again.is_visible("3 of 21 stars")
   expect again.count(css(".week li:nth-child(3) .earned")) == 3 and again.count(css(".earned")) == 3
 }
 
-const perfect_plan: List<Spell> = [unwind, open_box, snuff, candle_in, shut_box]
-
 test "a win that's watched to its end is kept too" {
-  tab = plan_for_candle(perfect_plan)
+  tab = plan_for_candle(candle_win)
   tab.click("Cast the plan")
   wait(15s)
   tab.reload()
@@ -42,8 +37,8 @@ test "a win that's watched to its end is kept too" {
 }
 
 test "a win on the third try is shown and kept as one star" {
-  tab = plan_for_candle(perfect_plan[..3])
-  for spell in perfect_plan[3..] {
+  tab = plan_for_candle(candle_win[..3])
+  for spell in candle_win[3..] {
     cast(tab)
     tab.click("Mend the plan")
     choose(tab, spell)
@@ -57,7 +52,7 @@ test "a win on the third try is shown and kept as one star" {
 }
 
 test "a plan that's left while it's being cast earns nothing" {
-  tab = plan_for_candle(perfect_plan)
+  tab = plan_for_candle(candle_win)
   tab.click("Cast the plan")
   wait(2s)
   tab.click("The week")
@@ -67,8 +62,8 @@ test "a plan that's left while it's being cast earns nothing" {
 }
 
 test "wins in three tabs at once are all kept, and the worse of two doesn't count" {
-  best = plan_for_candle(perfect_plan)
-  worse = plan_for_candle([unwind] + perfect_plan)
+  best = plan_for_candle(candle_win)
+  worse = plan_for_candle([unwind] + candle_win)
   monday = open_game("/?day=monday&seed=1")
   _ = watch(monday)
   for spell in generate(:monday, 1).undoing() { choose(monday, spell) }

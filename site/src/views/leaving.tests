@@ -1,10 +1,9 @@
 import test_tabs { BrowserTab, css, wait }
 import ../player {
-  candle_afternoon, candle_in, caption, cast, choose, make, open_game, plan_for_candle, snuff,
-  unwind, watch,
+  candle_afternoon, candle_win, caption, cast, choose, make, open_game, plan_for_candle, watch,
 }
 import ../rules/round { Phase }
-import ../rules/samples { Recipe, boxed_shoe, boxed_shoe_code, open_box, shut_box, tie }
+import ../rules/samples { Recipe, boxed_shoe, boxed_shoe_code, shut_box, snuff, tie, unwind }
 
 with test_tabs
 
@@ -29,7 +28,7 @@ test "no spell goes by while the question is up" {
 }
 
 test "a plan that wins while the question is up keeps its stars, whatever the answer" {
-  tab = plan_for_candle([unwind, open_box, snuff, candle_in, shut_box])
+  tab = plan_for_candle(candle_win)
   tab.click("Cast the plan")
   tab.click("The week")
   wait(15s)

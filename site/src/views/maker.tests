@@ -3,7 +3,7 @@ import ../player {
   caption, choose, first_room, hour_hand, listed, make, open_game, place_of, room_seen,
 }
 import ../rules/samples {
-  Recipe, all_the_mischief, boxed_shoe, hidden_cat, light, shoe_in, tie, untie,
+  Recipe, all_the_mischief, boxed_shoe, hidden_cat, light, packed_wool, shoe_in, tie, untie,
 }
 import ../rules/things { Spell }
 
@@ -70,10 +70,7 @@ test "a refused spell says why, and changes neither the room nor the list" {
 }
 
 test "rubbing out puts the room back by one spell, even one that's under way" {
-  tab = make(Recipe {
-    spells: [:turn(:basket, true), :put_in(:wool, :basket), :turn(:basket, false)],
-  })
-
+  tab = make(packed_wool)
   expect listed(tab) == ["Open the basket", "Put the wool in the basket", "Shut the basket"]
   wait(each(0s, 800ms, 3s))
   tab.click("Rub out the last spell")

@@ -1,10 +1,10 @@
 // The diagram with large text. A tab can't change its font size, but the page is laid out in rems,
 // so a window 260 wide stands for one 390 wide at 150%.
 import test_tabs { BoundingBox, BrowserTab, css, wait }
-import ../player { caption, cast, choose, is_inside, open_game, unwind }
+import ../player { caption, cast, choose, is_inside, open_game }
 import ../rules/code { encode }
 import ../rules/room { practice_room }
-import ../rules/samples { Recipe, draft_of, mischief_code, open_box, shut_box, tie }
+import ../rules/samples { Recipe, draft_of, mischief_code, open_box, shut_box, tie, unwind }
 import ../rules/things { Spell, Thing }
 import ../rules/words { describe }
 

@@ -1,8 +1,8 @@
 import test_tabs { BrowserTab, css, role, wait }
 import ../player {
-  candle_in, caption, cast, choose, hour_hand, plan_for_candle, room_seen, snuff, unwind, verdict,
+  candle_win, caption, cast, choose, hour_hand, plan_for_candle, room_seen, verdict,
 }
-import ../rules/samples { open_box, shut_box }
+import ../rules/samples { candle_in, open_box, shut_box, snuff, unwind }
 import ../rules/things { Spell }
 import ../rules/words { describe }
 
@@ -67,7 +67,7 @@ test "a step can be dragged to another place" {
 }
 
 test "an order that isn't the exact reverse wins too" {
-  tab = plan_for_candle([unwind, open_box, snuff, candle_in, shut_box])
+  tab = plan_for_candle(candle_win)
   tab.click("Cast the plan")
   wait(2s)
   expect caption(tab) == "Open the box." and hour_hand(tab) == "rotate(144.0)"

@@ -1,11 +1,10 @@
 import test_tabs { css, role, wait }
 import ../player {
-  caption, cast, choose, copied_address, make, open_game, room_seen, snuff, stars_won, verdict,
-  watch,
+  caption, cast, choose, copied_address, make, open_game, room_seen, stars_won, verdict, watch,
 }
 import ../rules/samples {
   Recipe, all_the_mischief, boxed_shoe, boxed_shoe_code, hidden_cat, hidden_cat_code, light,
-  mischief_code, open_box, shoe_out, untie,
+  mischief_code, open_box, shoe_out, snuff, untie,
 }
 import ../rules/words { describe }
 

@@ -8,7 +8,7 @@ with test_tabs
 
 const sunday_afternoon = "/?day=sunday&seed=5"
 
-fn perfect_plan() -> List<Spell> { generate(:sunday, 5).undoing() }
+fn sunday_win() -> List<Spell> { generate(:sunday, 5).undoing() }
 
 fn plan_for_sunday(plan: [Spell]) -> BrowserTab {
   tab = open_game(sunday_afternoon)
@@ -27,7 +27,7 @@ fn is_in_sight(tab: BrowserTab, row: Str, list: Str) -> Bool {
 
 test "the mess that lost a long plan can be seen without scrolling" {
   set_time_limit(120s)
-  tab = plan_for_sunday(perfect_plan() + [:turn(:cup, true)])
+  tab = plan_for_sunday(sunday_win() + [:turn(:cup, true)])
   cast(tab)
   expect tab.texts(css(".extras li")) == ["Fill the cup Your step 13 made a new mess."]
   expect is_in_sight(tab, ".extras li", ".diagram")
@@ -35,7 +35,7 @@ test "the mess that lost a long plan can be seen without scrolling" {
 
 // These are ways to lose with few faults or many, in the steps or after them.
 fn losing_plans() -> List<List<Spell>> {
-  good = perfect_plan()
+  good = sunday_win()
   [good[1..], good[..11], good[..1], good.reversed(), good + [:turn(:shoe, false)]]
 }
 
@@ -70,7 +70,7 @@ test "the spell that's being acted out stays in sight in every list, and so does
   tab.click("Watch the afternoon")
   expect_to_follow(tab, ".ink li:has(b)", ".scroll", 12)
 
-  for spell in perfect_plan() + [:turn(:cup, true)] { choose(tab, spell) }
+  for spell in sunday_win() + [:turn(:cup, true)] { choose(tab, spell) }
   tab.click("Cast the plan")
   expect_to_follow(tab, ".line[aria-current]", ".lines", 13)
 

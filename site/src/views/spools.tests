@@ -1,8 +1,8 @@
 // The pictures over the diagram's threads.
 import test_tabs { css, wait }
-import ../player { cast, choose, open_game, snuff }
+import ../player { cast, choose, open_game }
 import ../rules/code { encode }
-import ../rules/samples { Recipe, draft_of }
+import ../rules/samples { Recipe, draft_of, snuff }
 import ../rules/room { practice_room }
 import ../rules/things { Spell, Thing }
 

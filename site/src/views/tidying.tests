@@ -2,11 +2,11 @@
 import test_tabs { BrowserTab, css, wait }
 import ../player {
   caption, carry, cast, choose, copied_address, first_room, hour_hand, listed, make, open_game,
-  plan_for, room_seen, snuff, stars_won, unwind, watch,
+  plan_for, room_seen, stars_won, watch,
 }
 import ../rules/samples {
-  Recipe, all_the_mischief, boxed_shoe, drain, hidden_cat, light, open_box, packed_wool, shoe_in,
-  shoe_out, shut_box, tie, untie, wake, wind,
+  Recipe, all_the_mischief, boxed_shoe, hidden_cat, light, nested_box, open_box, packed_wool,
+  shoe_in, shoe_out, shut_box, snuff, tie, untie, unwind, wake, wind,
 }
 import ../rules/things { Spell }
 import ../rules/words { describe }
@@ -54,14 +54,7 @@ test "refusals and passing on go by what's left of the list" {
 test "striking out a spell leaves mischief to do again" {
   set_time_limit(120s)
   words = "There's no mischief left to do."
-  tab = make(Recipe {
-    spells: [
-      tie, wind, drain, light, :turn(:umbrella, false), wake, shut_box,
-      :turn(:basket, true), :put_in(:box, :basket), :turn(:basket, false),
-      :turn(:trunk, true), :put_in(:basket, :trunk), :turn(:trunk, false),
-    ],
-  })
-
+  tab = make(nested_box)
   expect tab.is_visible(words)
   tab.click("Strike out spell 4")
   expect not tab.is_visible(words)

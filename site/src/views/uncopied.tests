@@ -1,9 +1,8 @@
 // The notice that gives a link which the browser wouldn't copy.
 import test_tabs { BoundingBox, BrowserTab, css, wait }
-import ../player { cast, choose, is_inside, make, open_game, snuff, stars_won }
+import ../player { cast, choose, is_inside, make, open_game, stars_won }
 import ../rules/samples {
-  Recipe, all_the_mischief, boxed_shoe, boxed_shoe_code, drain, light, mischief_code, shut_box, tie,
-  wake, wind,
+  Recipe, all_the_mischief, boxed_shoe, boxed_shoe_code, light, mischief_code, nested_box, snuff,
 }
 import ./share { Copier }
 
@@ -24,14 +23,6 @@ fn expect_readable(tab: BrowserTab, query: Str, width: Int, height: Int) {
   expect is_inside(tab.bounding_box(css(notice)), window)
   expect is_inside(tab.bounding_box("Dismiss"), window)
   expect not tab.overflows_horizontally(css(notice)) and not tab.overflows_horizontally(css("html"))
-}
-
-const nested_box = Recipe {
-  spells: [
-    tie, wind, drain, light, :turn(:umbrella, false), wake, shut_box,
-    :turn(:basket, true), :put_in(:box, :basket), :turn(:basket, false),
-    :turn(:trunk, true), :put_in(:basket, :trunk), :turn(:trunk, false),
-  ],
 }
 
 test "a link that can't be copied can be read, and doesn't keep the friend from casting" {

@@ -1,15 +1,13 @@
 import test_tabs { BrowserTab, css }
-import ../player {
-  candle_in, caption, cast, choose, hour_hand, plan_for_candle, snuff, unwind, watch,
-}
-import ../rules/samples { open_box, shut_box }
+import ../player { candle_win, caption, cast, choose, hour_hand, plan_for_candle, watch }
+import ../rules/samples { snuff, unwind }
 
 with test_tabs
 
 fn mood(tab: BrowserTab) -> Text { tab.attribute(css("[data-mood]"), "data-mood") else "" }
 
 test "the caption, the clock and Pip all agree that a win is a win" {
-  tab = plan_for_candle([unwind, open_box, snuff, candle_in, shut_box])
+  tab = plan_for_candle(candle_win)
   cast(tab)
   expect tab.is_visible("First try, and not a spell wasted.")
   expect caption(tab) == "Noon again, and everything is exactly as it was."
@@ -24,7 +22,7 @@ test "after a loss, the clock shows how much is left to undo" {
 }
 
 test "another go at the same day is a new afternoon each time, after a win or a loss" {
-  tab = plan_for_candle([unwind, open_box, snuff, candle_in, shut_box])
+  tab = plan_for_candle(candle_win)
   var afternoons = Set<List<Text>>()
   for _ in 0..3 {
     cast(tab)
