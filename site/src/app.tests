@@ -1,8 +1,9 @@
 import test_tabs { css, open_tab, wait }
 import ./player {
   caption, cast, choose, open_game, place_of, plan_for_candle, room_seen, verdict, watch,
+  watch_and_write,
 }
-import ./rules/samples { candle_in, every_spell, snuff }
+import ./rules/samples { candle_in, every_spell, snuff, wake }
 import ./rules/things { Spell }
 import ./rules/week { Day }
 import ./rules/words { describe }
@@ -140,9 +141,7 @@ test "on a phone, nothing is too wide, and the room is in view when a plan is ca
   expect not tab.overflows_horizontally(css("html"))
   tab.click("Sunday, 12 spells, 0 of 3 stars")
   expect tab.bounding_box(css(".scene")).y >= 0.0
-  tab.click("Watch the afternoon")
-  wait(40s)
-  for _ in 0..4 { choose(tab, :turn(:cat, true)) }
+  watch_and_write(tab, [wake, wake, wake, wake])
   tab.scroll_by(css("html"), 0, 2000)
   expect tab.bounding_box(css(".scene")).y < 0.0 and not tab.overflows_horizontally(css("html"))
   tab.click("Cast the plan")

@@ -56,26 +56,21 @@ pub fn plan_for_candle(plan: [Spell]) -> BrowserTab { plan_for(candle_afternoon,
 
 pub fn plan_for(address: Str, plan: [Spell]) -> BrowserTab {
   tab = open_game(address)
-  _ = watch(tab)
-  for spell in plan { choose(tab, spell) }
+  watch_and_write(tab, plan)
   tab
 }
 
-// Picks a spell up by the keys, and carries it without putting it down.
-pub fn carry(tab: BrowserTab, spell: Spell, key: Str, places: Int) {
-  tab.focus("Move {describe(spell)}")
-  tab.press("space")
-  for _ in 0..places { tab.press(key) }
+pub fn watch_and_write(tab: BrowserTab, plan: [Spell]) {
+  _ = watch(tab)
+  for spell in plan { choose(tab, spell) }
 }
 
 pub type Grip = keys | clicked_handle | tapped_handle | mouse | finger
 
 pub fn handle(at: Int) -> Text { css(".scroll li:nth-child({at + 1}) > button") }
 
-// Lifts a row of a plan or a maker's list, and takes it up the list without putting it down.
+// Lifts a row of a plan or a maker's list, and takes it to another place without putting it down.
 pub fn hold(tab: BrowserTab, grip: Grip, from: Int, to: Int) {
-  list = css(".scroll ul")
-  y = tab.bounding_box(handle(to)).y - tab.bounding_box(list).y
   match grip {
     :keys => tab.press_in(handle(from), "space")
     :clicked_handle => tab.click(handle(from))
@@ -83,19 +78,23 @@ pub fn hold(tab: BrowserTab, grip: Grip, from: Int, to: Int) {
     :mouse => {
       tab.hover(handle(from))
       tab.pointer_down()
-      tab.point_at(list, 10.0, y)
+      tab.point_at(css(".scroll ul"), 10.0, top_of_row(tab, to))
     }
     :finger => {
       tab.finger_down(handle(from), 10.0, 10.0)
-      tab.finger_move(list, 10.0, y)
+      tab.finger_move(css(".scroll ul"), 10.0, top_of_row(tab, to))
     }
   }
 
   if grip is not :mouse | :finger {
-    for _ in to..from { tab.press("up") }
+    for _ in 0..(to - from).abs() {
+      tab.press(if to < from { "up" } else { "down" })
+    }
   }
+}
 
-  wait(1s)
+fn top_of_row(tab: BrowserTab, at: Int) -> F64 {
+  tab.bounding_box(handle(at)).y - tab.bounding_box(css(".scroll ul")).y
 }
 
 pub fn cast(tab: BrowserTab) {
@@ -123,8 +122,9 @@ pub const first_room =
 
 pub fn listed(tab: BrowserTab) -> List<Text> { tab.texts(css(".listed .words")) }
 
-// The copied link without its scheme and host.
-pub fn copied_address(tab: BrowserTab) -> Text {
+// Presses a button that copies a link, and returns the link without its scheme and host.
+pub fn copy_link(tab: BrowserTab, button: Str = "Copy the link") -> Text {
+  tab.click(button)
   link = tab.copied() else ""
   expect link.starts_with("http")
   "/{link.cut_last('/').1 else ""}"

@@ -1,6 +1,6 @@
 // What a screen reader is told when a maker puts a spell down.
 import test_tabs { BrowserTab, css, wait }
-import ../player { Grip, carry, choose, handle, hold, listed, make }
+import ../player { Grip, choose, handle, hold, listed, make }
 import ../rules/samples { Recipe, packed_wool, wake }
 import ../rules/words { describe }
 
@@ -13,7 +13,7 @@ fn announced(tab: BrowserTab) -> List<Text> {
 test "a refused move is announced with its reason, and isn't said to have been made" {
   set_time_limit(120s)
   tab = make(packed_wool)
-  carry(tab, packed_wool.spells[1], "up", 1)
+  hold(tab, :keys, from: 1, to: 0)
   always(
     () => not announced(tab).has("Dropped Put the wool in the basket, 1 of 3 in Your afternoon."),
     () => tab.press("space"),
@@ -23,7 +23,7 @@ test "a refused move is announced with its reason, and isn't said to have been m
   expect tab.is_focused("Move Put the wool in the basket")
 
   choose(tab, wake)
-  carry(tab, wake, "up", 1)
+  hold(tab, :keys, from: 3, to: 2)
   tab.press("space")
   expect listed(tab).find("Wake the cat") == 2
   expect announced(tab).has("Dropped Wake the cat, 3 of 4 in Your afternoon.")
@@ -42,6 +42,7 @@ test "however a spell is moved, it's said to be where it really is, and isn't le
       }
     } else {
       hold(tab, grip, from, to)
+      wait(1s)
       match grip {
         :mouse => tab.pointer_up()
         :finger => tab.finger_up()

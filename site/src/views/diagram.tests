@@ -1,9 +1,10 @@
 import test_tabs { BrowserTab, css, wait }
 import ../player {
-  candle_win, caption, cast, choose, hour_hand, open_game, plan_for, plan_for_candle, room_seen,
-  verdict, watch,
+  candle_win, caption, cast, hour_hand, plan_for, plan_for_candle, room_seen, verdict,
 }
-import ../rules/samples { candle_in, drain, fill, open_box, shut_box, snuff, tie, unwind, wool_in }
+import ../rules/samples {
+  candle_in, drain, fill, open_box, shoe_in, shut_box, snuff, tie, unwind, wind, wool_in,
+}
 import ../rules/things { Spell }
 
 with test_tabs
@@ -46,12 +47,7 @@ test "each step says whether it was undone, blocked, out of turn or missing" {
 
 // All three of Pip's steps are here in order, but the shoe has been slipped into the box.
 fn spoiled() -> BrowserTab {
-  tab = open_game("/?day=monday&seed=1")
-  _ = watch(tab)
-  for spell in [:take_out(:cup, :box), :put_in(:shoe, :box), shut_box, unwind.opposite()] {
-    choose(tab, spell)
-  }
-
+  tab = plan_for("/?day=monday&seed=1", [:take_out(:cup, :box), shoe_in, shut_box, wind])
   cast(tab)
   tab
 }

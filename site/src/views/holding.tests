@@ -1,6 +1,6 @@
 // Casting while a step of the plan is being held.
 import test_tabs { BrowserTab, css, wait }
-import ../player { Grip, carry, cast, hold, plan_for_candle, stars_won, verdict }
+import ../player { Grip, cast, hold, plan_for_candle, stars_won, verdict }
 import ../rules/samples { candle_in, open_box, shut_box, snuff, unwind }
 import ../rules/words { describe }
 
@@ -30,7 +30,7 @@ fn tap_cast(tab: BrowserTab) {
 // The rows show a winning order, and the order that was written loses.
 fn holding_the_last_step() -> BrowserTab {
   tab = plan_for_candle([unwind, snuff, candle_in, shut_box, open_box])
-  carry(tab, open_box, "up", 2)
+  hold(tab, :keys, from: 4, to: 2)
   click_cast(tab)
   expect tab.is_visible("Pip cast 5 spells. You've written 5.")
   tap_cast(tab)
@@ -75,6 +75,7 @@ test "however a step is held and the button is pressed, no order is cast that is
   tab = plan_for_candle([unwind, snuff, open_box])
   tab.focus("Cast the plan")
   hold(tab, grip, from: 2, to: 0)
+  wait(1s)
   seen = showing(tab)
   expect seen == [open_box, unwind, snuff].map(describe)
 
@@ -90,7 +91,7 @@ test "however a step is held and the button is pressed, no order is cast that is
 test "a step that's held in its own place doesn't stop the plan from being cast" {
   set_time_limit(120s)
   tab = plan_for_candle([unwind, snuff])
-  carry(tab, snuff, "up", 1)
+  hold(tab, :keys, from: 1, to: 0)
   tab.press("down")
   click_cast(tab)
   expect tab.is_visible("Skip to the end") and showing(tab) == [unwind, snuff].map(describe)

@@ -1,5 +1,7 @@
 import test_tabs { css, role, wait }
-import ../player { candle_win, cast, choose, open_game, plan_for_candle, verdict, watch }
+import ../player {
+  candle_win, cast, choose, open_game, plan_for, plan_for_candle, stars_won, verdict, watch,
+}
 import ../rules/generator { generate }
 import ../rules/samples { unwind }
 
@@ -45,7 +47,7 @@ test "a win on the third try is shown and kept as one star" {
   }
 
   cast(tab)
-  expect tab.attribute(css(".verdict .stars"), "aria-label") == "1 of 3 stars"
+  expect stars_won(tab) == "1 of 3 stars"
   expect tab.is_visible("You mended it, with the diagram's help.")
   tab.reload()
   expect tab.is_visible("Wednesday, 5 spells, 1 of 3 stars") and tab.is_visible("1 of 21 stars")
@@ -64,9 +66,7 @@ test "a plan that's left while it's being cast earns nothing" {
 test "wins in three tabs at once are all kept, and the worse of two doesn't count" {
   best = plan_for_candle(candle_win)
   worse = plan_for_candle([unwind] + candle_win)
-  monday = open_game("/?day=monday&seed=1")
-  _ = watch(monday)
-  for spell in generate(:monday, 1).undoing() { choose(monday, spell) }
+  monday = plan_for("/?day=monday&seed=1", generate(:monday, 1).undoing())
   for tab in [monday, best, worse] { tab.click("Cast the plan") }
   wait(20s)
   for tab in [monday, best, worse] {

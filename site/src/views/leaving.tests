@@ -1,6 +1,7 @@
 import test_tabs { BrowserTab, css, wait }
 import ../player {
-  candle_afternoon, candle_win, caption, cast, choose, make, open_game, plan_for_candle, watch,
+  candle_afternoon, candle_win, caption, cast, listed, make, open_game, plan_for_candle, watch,
+  watch_and_write,
 }
 import ../rules/round { Phase }
 import ../rules/samples { Recipe, boxed_shoe, boxed_shoe_code, shut_box, snuff, tie, unwind }
@@ -37,16 +38,34 @@ test "a plan that wins while the question is up keeps its stars, whatever the an
   expect tab.is_visible("3 of 21 stars")
 }
 
+// Each way out is tried in a tab of its own, which `set_up` opens.
+fn try_every_way_out(set_up: fn() -> BrowserTab, should_ask: Bool) {
+  tab = set_up()
+  tab.click("The week")
+  expect tab.is_visible("Give up this afternoon?") == should_ask
+  expect tab.is_visible("Play Monday") != should_ask
+
+  reloaded = set_up()
+  reloaded.reload()
+  expect reloaded.browser_messages().has("Leave site?") == should_ask
+
+  replaced = set_up()
+  replaced.visit("/?day=monday&seed=1")
+  expect replaced.browser_messages().has("Leave site?") == should_ask
+}
+
 // A round that's in any phase, or is being mended.
 type Stop = at(Phase) | mending
 
 fn play_until(stop: Stop) -> BrowserTab {
   tab = open_game(candle_afternoon)
   if stop == :at(:ready) { return tab }
-  tab.click("Watch the afternoon")
-  if stop == :at(:watching) { return tab }
-  wait(20s)
-  choose(tab, snuff)
+  if stop == :at(:watching) {
+    tab.click("Watch the afternoon")
+    return tab
+  }
+
+  watch_and_write(tab, [snuff])
   if stop == :at(:planning) { return tab }
   tab.click("Cast the plan")
   if stop == :at(:casting) { return tab }
@@ -64,18 +83,7 @@ test "every way out asks first, from the first spell until the verdict, and only
     (Stop.at(:reviewing), false),
     (Stop.mending, true),
   )
-  tab = play_until(stop)
-  tab.click("The week")
-  expect tab.is_visible("Give up this afternoon?") == should_ask
-  expect tab.is_visible("Play Monday") != should_ask
-
-  reloaded = play_until(stop)
-  reloaded.reload()
-  expect reloaded.browser_messages().has("Leave site?") == should_ask
-
-  replaced = play_until(stop)
-  replaced.visit("/?day=monday&seed=1")
-  expect replaced.browser_messages().has("Leave site?") == should_ask
+  try_every_way_out(() => play_until(stop), should_ask)
 }
 
 fn make_one_spell(is_kept: Bool) -> BrowserTab {
@@ -86,25 +94,14 @@ fn make_one_spell(is_kept: Bool) -> BrowserTab {
 
 test "every way out asks a maker first while the list has a spell, and only then" {
   should_ask = each(true, false)
-  tab = make_one_spell(should_ask)
-  tab.click("The week")
-  expect tab.is_visible("Give up this afternoon?") == should_ask
-  expect tab.is_visible("Play Monday") != should_ask
-
-  reloaded = make_one_spell(should_ask)
-  reloaded.reload()
-  expect reloaded.browser_messages().has("Leave site?") == should_ask
-
-  replaced = make_one_spell(should_ask)
-  replaced.visit("/?day=monday&seed=1")
-  expect replaced.browser_messages().has("Leave site?") == should_ask
+  try_every_way_out(() => make_one_spell(should_ask), should_ask)
 }
 
 test "a maker who stays keeps the list, and one who leaves isn't asked again" {
   tab = make_one_spell(true)
   tab.click("The week")
   tab.click("Keep playing")
-  expect tab.texts(css(".listed .words")) == ["Tie the shoe"]
+  expect listed(tab) == ["Tie the shoe"]
   tab.click("The week")
   tab.click("Give it up")
   expect tab.is_visible("Play Monday")
@@ -119,8 +116,7 @@ fn arrive(arrival: Arrival) -> BrowserTab {
   tab = make(boxed_shoe)
   tab.click("Hand it over")
   if arrival == :handed_over_and_judged {
-    _ = watch(tab)
-    choose(tab, snuff)
+    watch_and_write(tab, [snuff])
     cast(tab)
   }
 
@@ -134,19 +130,7 @@ fn arrive(arrival: Arrival) -> BrowserTab {
 test "every way out asks before the first spell only if the round was handed over" {
   set_time_limit(120s)
   arrival = Arrival.all[each(0..4)]
-  should_ask = arrival == :handed_over
-  tab = arrive(arrival)
-  tab.click("The week")
-  expect tab.is_visible("Give up this afternoon?") == should_ask
-  expect tab.is_visible("Play Monday") != should_ask
-
-  reloaded = arrive(arrival)
-  reloaded.reload()
-  expect reloaded.browser_messages().has("Leave site?") == should_ask
-
-  replaced = arrive(arrival)
-  replaced.visit("/?day=monday&seed=1")
-  expect replaced.browser_messages().has("Leave site?") == should_ask
+  try_every_way_out(() => arrive(arrival), should_ask: arrival == :handed_over)
 }
 
 test "a friend who stays finds the round that was handed over still ready to watch" {

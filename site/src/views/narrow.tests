@@ -1,7 +1,7 @@
 // The diagram with large text. A tab can't change its font size, but the page is laid out in rems,
 // so a window 260 wide stands for one 390 wide at 150%.
 import test_tabs { BoundingBox, BrowserTab, css, wait }
-import ../player { caption, cast, choose, is_inside, open_game }
+import ../player { caption, cast, is_inside, plan_for }
 import ../rules/code { encode }
 import ../rules/room { practice_room }
 import ../rules/samples { Recipe, draft_of, mischief_code, open_box, shut_box, tie, unwind }
@@ -9,15 +9,6 @@ import ../rules/things { Spell, Thing }
 import ../rules/words { describe }
 
 with test_tabs
-
-fn diagram_of(address: Str, plan: [Spell]) -> BrowserTab {
-  tab = open_game(address)
-  tab.click("Watch the afternoon")
-  wait(50s)
-  for spell in plan { choose(tab, spell) }
-  cast(tab)
-  tab
-}
 
 fn expect_on_paper(tab: BrowserTab) {
   // On a wide screen the rows scroll inside the paper, so only its sides count.
@@ -33,7 +24,8 @@ test "with large text, a diagram of nine threads can be read and replayed" {
     :take_out(:cat, :basket), tie, :put_in(:umbrella, :basket), :turn(:basket, false),
     :take_out(:cup, :box), shut_box,
   ]
-  tab = diagram_of("/?day=sunday&seed=5", plan)
+  tab = plan_for("/?day=sunday&seed=5", plan)
+  cast(tab)
   tab.resize(260, 533)
   expect tab.count(css("[data-spool]")) == 9 and tab.count(css(".steps .note")) == 12
   expect_on_paper(tab)
@@ -69,11 +61,15 @@ test "however many threads there are, and however narrow the window, the diagram
   things = Thing.all[..each(3..=9)]
   spells = things.map(thing => Spell.turn(thing, not practice_room().is_on(thing)))
   code = encode(draft_of(Recipe { spells }).afternoon)
-  expect_legible_at_any_width(diagram_of("/?made={code}", long_spells + [spells[0].opposite()]))
+  tab = plan_for("/?made={code}", long_spells + [spells[0].opposite()])
+  cast(tab)
+  expect_legible_at_any_width(tab)
 }
 
 test "so is the diagram of the longest afternoon" {
   set_time_limit(120s)
   plan = long_spells + [:put_in(:umbrella, :box), :take_out(:basket, :trunk)]
-  expect_legible_at_any_width(diagram_of("/?made={mischief_code}", plan))
+  tab = plan_for("/?made={mischief_code}", plan)
+  cast(tab)
+  expect_legible_at_any_width(tab)
 }

@@ -1,6 +1,6 @@
 import test_tabs { BrowserTab, css, role, wait }
 import ../player {
-  candle_win, caption, cast, choose, hour_hand, plan_for_candle, room_seen, verdict,
+  candle_win, caption, cast, choose, hour_hand, plan_for_candle, room_seen, stars_won, verdict,
 }
 import ../rules/samples { candle_in, open_box, shut_box, snuff, unwind }
 import ../rules/things { Spell }
@@ -74,7 +74,7 @@ test "an order that isn't the exact reverse wins too" {
   expect verdict(tab) == ""
   wait(10s)
   expect verdict(tab) == "It never happened." and hour_hand(tab) == "rotate(0.0)"
-  expect tab.attribute(css(".verdict .stars"), "aria-label") == "3 of 3 stars"
+  expect stars_won(tab) == "3 of 3 stars"
   expect tab.count(css(".verdict .earned")) == 3
   tab.click("On to Thursday")
   expect caption(tab) == "Noon on Thursday. This is how the room has to end up."
@@ -111,7 +111,7 @@ test "a plan with a blocked step still wins if the room is restored" {
   tab = plan_for_candle([candle_in, snuff, open_box, candle_in, shut_box, unwind])
   cast(tab)
   expect verdict(tab) == "It never happened."
-  expect tab.attribute(css(".verdict .stars"), "aria-label") == "2 of 3 stars"
+  expect stars_won(tab) == "2 of 3 stars"
   expect tab.is_visible("First try, with 1 spell wasted.")
 }
 
@@ -126,7 +126,7 @@ test "mending starts again from dusk, with the plan as it was" {
   choose(tab, shut_box)
   choose(tab, unwind)
   cast(tab)
-  expect tab.attribute(css(".verdict .stars"), "aria-label") == "1 of 3 stars"
+  expect stars_won(tab) == "1 of 3 stars"
 }
 
 test "the clock goes back while a step is undone, and past six with a stray one" {

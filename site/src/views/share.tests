@@ -1,6 +1,7 @@
 import test_tabs { css, role, wait }
 import ../player {
-  caption, cast, choose, copied_address, make, open_game, room_seen, stars_won, verdict, watch,
+  caption, cast, choose, copy_link, make, open_game, room_seen, stars_won, verdict, watch,
+  watch_and_write,
 }
 import ../rules/samples {
   Recipe, all_the_mischief, boxed_shoe, boxed_shoe_code, hidden_cat, hidden_cat_code, light,
@@ -16,12 +17,10 @@ test "a friend who follows the link gets the same afternoon" with test_tabs {
   spells = watch(tab)
   choose(tab, snuff)
   cast(tab)
-  tab.click("Dare a friend")
+  link = copy_link(tab, button: "Dare a friend")
   expect tab.is_visible("Copied a link to this very afternoon.")
 
-  link = tab.copied() else ""
-  expect link.starts_with("http")
-  friend = open_game("/?{link.cut('?').1 else ""}")
+  friend = open_game(link)
   expect room_seen(friend) == noon and watch(friend) == spells
 }
 
@@ -32,19 +31,15 @@ test "a maker's link has the code for their noon and their spells" with test_tab
     (hidden_cat, hidden_cat_code),
     (all_the_mischief, mischief_code),
   )
-  tab = make(recipe)
-  tab.click("Copy the link")
-  expect copied_address(tab) == "/?made={code}"
+  expect copy_link(make(recipe)) == "/?made={code}"
 }
 
 test "a maker can go on after copying, and each link keeps what was listed then" with test_tabs {
   set_time_limit(120s)
   tab = make(Recipe { spells: boxed_shoe.spells[..3] })
-  tab.click("Copy the link")
-  shorter = copied_address(tab)
+  shorter = copy_link(tab)
   choose(tab, light)
-  tab.click("Copy the link")
-  expect copied_address(tab) == "/?made={boxed_shoe_code}"
+  expect copy_link(tab) == "/?made={boxed_shoe_code}"
   expect watch(open_game(shorter, browser: "friend's"))
     == boxed_shoe.spells[..3].map(spell => "{describe(spell)}.")
 }
@@ -79,8 +74,7 @@ test "an afternoon that's handed over can be lost, mended and passed on again" w
   set_time_limit(120s)
   tab = make(boxed_shoe)
   tab.click("Hand it over")
-  _ = watch(tab)
-  for spell in [untie, open_box, shoe_out, snuff] { choose(tab, spell) }
+  watch_and_write(tab, [untie, open_box, shoe_out, snuff])
   cast(tab)
   expect verdict(tab) == "Not quite: 1 thing isn't as it was."
   expect tab.texts(css(".wrong b")) == ["The shoe is tied."]
@@ -92,8 +86,7 @@ test "an afternoon that's handed over can be lost, mended and passed on again" w
   choose(tab, untie)
   cast(tab)
   expect stars_won(tab) == "1 of 3 stars"
-  tab.click("Dare a friend")
-  expect copied_address(tab) == "/?made={boxed_shoe_code}"
+  expect copy_link(tab, button: "Dare a friend") == "/?made={boxed_shoe_code}"
   tab.click("The week")
   expect tab.is_visible("0 of 21 stars")
 }

@@ -1,5 +1,5 @@
 import test_tabs { BrowserTab, css, wait }
-import ../player { cast, choose, listed, make, open_game }
+import ../player { cast, choose, listed, make, open_game, plan_for }
 import ../rules/generator { generate }
 import ../rules/samples { Recipe, all_the_mischief, tie, wind }
 import ../rules/things { Spell }
@@ -10,14 +10,6 @@ const sunday_afternoon = "/?day=sunday&seed=5"
 
 fn sunday_win() -> List<Spell> { generate(:sunday, 5).undoing() }
 
-fn plan_for_sunday(plan: [Spell]) -> BrowserTab {
-  tab = open_game(sunday_afternoon)
-  tab.click("Watch the afternoon")
-  wait(40s)
-  for spell in plan { choose(tab, spell) }
-  tab
-}
-
 // Whether the first match for `row` is wholly inside the part of `list` that shows.
 fn is_in_sight(tab: BrowserTab, row: Str, list: Str) -> Bool {
   inner = tab.bounding_boxes(css(row))[0]
@@ -27,7 +19,7 @@ fn is_in_sight(tab: BrowserTab, row: Str, list: Str) -> Bool {
 
 test "the mess that lost a long plan can be seen without scrolling" {
   set_time_limit(120s)
-  tab = plan_for_sunday(sunday_win() + [:turn(:cup, true)])
+  tab = plan_for(sunday_afternoon, sunday_win() + [:turn(:cup, true)])
   cast(tab)
   expect tab.texts(css(".extras li")) == ["Fill the cup Your step 13 made a new mess."]
   expect is_in_sight(tab, ".extras li", ".diagram")
@@ -41,7 +33,7 @@ fn losing_plans() -> List<List<Spell>> {
 
 test "however a plan loses, the diagram opens with its first fault in sight" {
   set_time_limit(120s)
-  tab = plan_for_sunday(losing_plans()[each(0..5)])
+  tab = plan_for(sunday_afternoon, losing_plans()[each(0..5)])
   tab.resize(1366, 625)
   cast(tab)
   fault = ".steps li:not(.undone), .extras .blocked"

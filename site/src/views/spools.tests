@@ -1,6 +1,6 @@
 // The pictures over the diagram's threads.
-import test_tabs { css, wait }
-import ../player { cast, choose, open_game }
+import test_tabs { css }
+import ../player { cast, plan_for }
 import ../rules/code { encode }
 import ../rules/samples { Recipe, draft_of, snuff }
 import ../rules/room { practice_room }
@@ -10,10 +10,7 @@ test "each picture is over its thread and clear of the rest, on any screen" with
   set_time_limit(120s)
   count = each(3, 4, 5, 9)
   spells = Thing.all[..count].map(thing => Spell.turn(thing, not practice_room().is_on(thing)))
-  tab = open_game("/?made={encode(draft_of(Recipe { spells }).afternoon)}")
-  tab.click("Watch the afternoon")
-  wait(30s)
-  choose(tab, snuff)
+  tab = plan_for("/?made={encode(draft_of(Recipe { spells }).afternoon)}", [snuff])
   cast(tab)
   for width in [260, 320, 390, 1024, 1280] {
     tab.resize(width, 800)

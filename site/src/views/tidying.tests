@@ -1,8 +1,8 @@
 // Striking out and moving the spells of a maker's list.
 import test_tabs { BrowserTab, css, wait }
 import ../player {
-  caption, carry, cast, choose, copied_address, first_room, hour_hand, listed, make, open_game,
-  plan_for, room_seen, stars_won, watch,
+  caption, cast, choose, copy_link, first_room, hold, hour_hand, listed, make, open_game, plan_for,
+  room_seen, stars_won, watch,
 }
 import ../rules/samples {
   Recipe, all_the_mischief, boxed_shoe, hidden_cat, light, nested_box, open_box, packed_wool,
@@ -15,11 +15,6 @@ with test_tabs
 
 fn numbers(tab: BrowserTab) -> Text { tab.texts(css(".listed .number-tag")).join(" ") }
 
-fn copy_address(tab: BrowserTab) -> Text {
-  tab.click("Copy the link")
-  copied_address(tab)
-}
-
 test "striking out a spell renumbers the rest, and the room, the clock and the link follow" {
   set_time_limit(120s)
   tab = make(Recipe { spells: [light, tie, shoe_in, shut_box, wind] })
@@ -29,7 +24,7 @@ test "striking out a spell renumbers the rest, and the room, the clock and the l
   expect room_seen(tab).contains("The candle is unlit.") and hour_hand(tab) == "rotate(40.0)"
   expect caption(tab) == "Your afternoon ends with spell 4: Wind the wool."
 
-  link = copy_address(tab)
+  link = copy_link(tab)
   expect room_seen(open_game(link)) == first_room
   expect watch(open_game(link)) == rest.map(words => "{words}.")
   friend = plan_for(link, [unwind, open_box, shoe_out, untie])
@@ -105,7 +100,7 @@ test "a dragged spell is renumbered, and a new link has it there while an earlie
   tab = make(boxed_shoe)
   wait(2s)
   dusk = room_seen(tab)
-  earlier = copy_address(tab)
+  earlier = copy_link(tab)
   expect earlier == "/?made=0400101010000631301169"
 
   tab.drag(words_of(light), words_of(tie))
@@ -113,7 +108,7 @@ test "a dragged spell is renumbered, and a new link has it there while an earlie
   expect room_seen(tab) == dusk and hour_hand(tab) == "rotate(40.0)"
   choose(tab, snuff)
   expect caption(tab) == "That would take back spell 1."
-  later = copy_address(tab)
+  later = copy_link(tab)
   expect later == "/?made=0400101010030061130552"
   expect watch(open_game(later)).first() == "Light the candle."
   expect watch(open_game(earlier)).last() == "Light the candle."
@@ -122,7 +117,7 @@ test "a dragged spell is renumbered, and a new link has it there while an earlie
 test "a move by the keys cuts the last spell short, and is handed over with the same noon" {
   set_time_limit(120s)
   tab = make(Recipe { ..hidden_cat, spells: [wind] + hidden_cat.spells })
-  carry(tab, wind, "down", 2)
+  hold(tab, :keys, from: 0, to: 2)
   tab.press("space")
   expect tab.is_focused("Move Wind the wool") and numbers(tab) == "1 2 3 4"
   expect caption(tab) == "Your afternoon ends with spell 4: Wake the cat."
@@ -138,25 +133,25 @@ test "a move by the keys cuts the last spell short, and is handed over with the 
 test "a move that would spoil a spell is refused, and the row goes back" {
   set_time_limit(120s)
   tab = make(packed_wool)
-  link = copy_address(tab)
-  for (at, places, words) in [
-    (1, 1, "That would block spell 2: “The basket is shut.”"),
+  link = copy_link(tab)
+  for (from, to, words) in [
+    (1, 0, "That would block spell 2: “The basket is shut.”"),
     (2, 1, "That would make spell 3 take back spell 1."),
-    (2, 2, "That would block spell 3: “The basket is already shut.”"),
+    (2, 0, "That would block spell 3: “The basket is already shut.”"),
   ] {
-    carry(tab, packed_wool.spells[at], "up", places)
+    hold(tab, :keys, from, to)
     tab.press("space")
     wait(1s)
     expect caption(tab) == words and listed(tab) == packed_wool.spells.map(describe)
     tops = tab.bounding_boxes(css(".listed li")).map(box => box.y)
-    expect tops[0] < tops[1] < tops[2] and copy_address(tab) == link
+    expect tops[0] < tops[1] < tops[2] and copy_link(tab) == link
   }
 }
 
 test "the list can't be passed on while a spell is in the air, and drawn out of its place" {
   set_time_limit(120s)
   tab = make(boxed_shoe)
-  carry(tab, light, "up", 0)
+  hold(tab, :keys, from: 3, to: 3)
   expect not tab.is_disabled("Copy the link")
   for _ in 0..3 { tab.press("up") }
   wait(1s)
@@ -178,7 +173,7 @@ test "the list can't be passed on while a spell is in the air, and drawn out of 
 
   (key, code) = each(("space", "0400101010030061130552"), ("escape", "0400101010000631301169"))
   tab.press_in("Move Light the candle", key)
-  expect copy_address(tab) == "/?made={code}"
+  expect copy_link(tab) == "/?made={code}"
 }
 
 test "on a phone, a row's buttons suit a thumb, a swipe scrolls, and a finger that rests drags" {
@@ -222,11 +217,11 @@ test "the longest list can be tidied and handed over, and leaves no trace of tha
   set_time_limit(120s)
   tab = make(all_the_mischief)
   tab.click("Strike out spell 15")
-  carry(tab, wake, "up", 16)
+  hold(tab, :keys, from: 16, to: 0)
   tab.press("space")
   tidied = [wake] + all_the_mischief.spells[..14] + [wind, light]
   expect listed(tab) == tidied.map(describe)
-  linked = open_game(copy_address(tab), browser: "friend's")
+  linked = open_game(copy_link(tab), browser: "friend's")
   wait(20s)
 
   tab.click("Hand it over")

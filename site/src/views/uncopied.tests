@@ -1,6 +1,6 @@
 // The notice that gives a link which the browser wouldn't copy.
 import test_tabs { BoundingBox, BrowserTab, css, wait }
-import ../player { cast, choose, is_inside, make, open_game, stars_won }
+import ../player { cast, choose, is_inside, make, plan_for, stars_won, watch_and_write }
 import ../rules/samples {
   Recipe, all_the_mischief, boxed_shoe, boxed_shoe_code, light, mischief_code, nested_box, snuff,
 }
@@ -37,9 +37,7 @@ test "a link that can't be copied can be read, and doesn't keep the friend from 
 
   tab.tap("Copy the link")
   tab.tap("Hand it over")
-  tab.click("Watch the afternoon")
-  wait(40s)
-  for spell in reverse nested_box.spells { choose(tab, spell.opposite()) }
+  watch_and_write(tab, nested_box.spells.reversed().map(spell => spell.opposite()))
   tab.scroll_by(css("html"), 0, 2000)
   tab.tap("Cast the plan")
   tab.click("Skip to the end")
@@ -71,10 +69,7 @@ test "on any screen, a maker's longest link can be read, and covers no button" {
 test "on any screen, a dare's link can be read, covers no button, and goes with the verdict" {
   set_time_limit(120s)
   query = each("made={mischief_code}", "day=wednesday&seed=4294967295")
-  tab = open_game("/?{query}")
-  tab.click("Watch the afternoon")
-  wait(50s)
-  choose(tab, snuff)
+  tab = plan_for("/?{query}", [snuff])
   cast(tab)
   expect_harmless(tab, "Dare a friend", query)
   tab.click("Dare a friend")
