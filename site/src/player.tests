@@ -1,5 +1,6 @@
 // What a player does and sees, for the page tests to share.
 import test_tabs { BoundingBox, BrowserTab, css, open_tab, role, wait }
+import ./rules/generator { generate }
 import ./rules/samples { Recipe, candle_in, open_box, shut_box, snuff, unwind }
 import ./rules/things { Spell }
 import ./rules/words { describe }
@@ -51,6 +52,11 @@ pub const candle_afternoon = "/?day=wednesday&seed=0"
 // It wins with no spell wasted, though it isn't the exact reverse.
 pub const candle_win: List<Spell> = [unwind, open_box, snuff, candle_in, shut_box]
 
+// It has 12 spells on nine threads.
+pub const sunday_afternoon = "/?day=sunday&seed=5"
+
+pub fn sunday_win() -> List<Spell> { generate(:sunday, 5).undoing() }
+
 // Watches the candle's afternoon, and writes this plan for it.
 pub fn plan_for_candle(plan: [Spell]) -> BrowserTab { plan_for(candle_afternoon, plan) }
 
@@ -63,38 +69,6 @@ pub fn plan_for(address: Str, plan: [Spell]) -> BrowserTab {
 pub fn watch_and_write(tab: BrowserTab, plan: [Spell]) {
   _ = watch(tab)
   for spell in plan { choose(tab, spell) }
-}
-
-pub type Grip = keys | clicked_handle | tapped_handle | mouse | finger
-
-pub fn handle(at: Int) -> Text { css(".scroll li:nth-child({at + 1}) > button") }
-
-// Lifts a row of a plan or a maker's list, and takes it to another place without putting it down.
-pub fn hold(tab: BrowserTab, grip: Grip, from: Int, to: Int) {
-  match grip {
-    :keys => tab.press_in(handle(from), "space")
-    :clicked_handle => tab.click(handle(from))
-    :tapped_handle => tab.tap(handle(from))
-    :mouse => {
-      tab.hover(handle(from))
-      tab.pointer_down()
-      tab.point_at(css(".scroll ul"), 10.0, top_of_row(tab, to))
-    }
-    :finger => {
-      tab.finger_down(handle(from), 10.0, 10.0)
-      tab.finger_move(css(".scroll ul"), 10.0, top_of_row(tab, to))
-    }
-  }
-
-  if grip is not :mouse | :finger {
-    for _ in 0..(to - from).abs() {
-      tab.press(if to < from { "up" } else { "down" })
-    }
-  }
-}
-
-fn top_of_row(tab: BrowserTab, at: Int) -> F64 {
-  tab.bounding_box(handle(at)).y - tab.bounding_box(css(".scroll ul")).y
 }
 
 pub fn cast(tab: BrowserTab) {
@@ -120,7 +94,10 @@ pub const first_room =
   "The shoe is untied. The wool is unwound. The cup is full. The candle is unlit. "
     + "The umbrella is open. The cat is asleep. The box is open. The basket is shut. The trunk is shut."
 
-pub fn listed(tab: BrowserTab) -> List<Text> { tab.texts(css(".listed .words")) }
+// The spells of the plan or of a maker's list.
+pub fn listed(tab: BrowserTab) -> List<Text> { tab.texts(css(".line .words")) }
+
+pub fn numbers(tab: BrowserTab) -> Text { tab.texts(css(".line .number-tag")).join(" ") }
 
 // Presses a button that copies a link, and returns the link without its scheme and host.
 pub fn copy_link(tab: BrowserTab, button: Str = "Copy the link") -> Text {
@@ -135,4 +112,11 @@ pub fn is_inside(inner: BoundingBox, outer: BoundingBox) -> Bool {
     and inner.y >= outer.y - 0.5
     and inner.x + inner.width <= outer.x + outer.width + 0.5
     and inner.y + inner.height <= outer.y + outer.height + 0.5
+}
+
+// Whether the first match for `row` is wholly inside the part of `list` that shows.
+pub fn is_in_sight(tab: BrowserTab, row: Str, list: Str) -> Bool {
+  inner = tab.bounding_boxes(css(row))[0]
+  outer = tab.bounding_box(css(list))
+  inner.y >= outer.y - 1.0 and inner.y + inner.height <= outer.y + outer.height + 1.0
 }

@@ -1,4 +1,4 @@
-import test_tabs { BrowserTab, css, wait }
+import test_tabs { BrowserTab, wait }
 import ../player {
   candle_afternoon, candle_win, caption, cast, listed, make, open_game, plan_for_candle, watch,
   watch_and_write,
@@ -12,7 +12,7 @@ test "one stray click on the week doesn't throw a plan away" {
   tab = plan_for_candle([snuff, unwind])
   tab.click("The week")
   tab.click("Keep playing")
-  expect tab.texts(css(".line .words")) == ["Snuff the candle", "Unwind the wool"]
+  expect listed(tab) == ["Snuff the candle", "Unwind the wool"]
 }
 
 test "no spell goes by while the question is up" {

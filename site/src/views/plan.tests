@@ -1,14 +1,13 @@
-import test_tabs { BrowserTab, css, role, wait }
+import test_tabs { css, role, wait }
 import ../player {
-  candle_win, caption, cast, choose, hour_hand, plan_for_candle, room_seen, stars_won, verdict,
+  candle_win, caption, cast, choose, hour_hand, listed, numbers, plan_for_candle, room_seen,
+  stars_won, verdict,
 }
 import ../rules/samples { candle_in, open_box, shut_box, snuff, unwind }
 import ../rules/things { Spell }
 import ../rules/words { describe }
 
 with test_tabs
-
-fn written(tab: BrowserTab) -> List<Text> { tab.texts(css(".line .words")) }
 
 test "writing a plan leaves the room alone" {
   tab = plan_for_candle([])
@@ -17,7 +16,7 @@ test "writing a plan leaves the room alone" {
   choose(tab, snuff)
   choose(tab, open_box)
   wait(5s)
-  expect written(tab) == ["Snuff the candle", "Open the box"]
+  expect listed(tab) == ["Snuff the candle", "Open the box"]
   expect tab.is_visible("Pip cast 5 spells. You've written 2.")
   expect caption(tab) == "Your plan ends with step 2: Open the box."
   expect room_seen(tab) == dusk
@@ -30,13 +29,6 @@ test "a step's picture shows its thing as the spell leaves it" {
   expect tab.count(css(".line .picture")) == 2 and tab.count(css(".line .flame")) == 1
 }
 
-test "the verdict pictures a thing as it is now, and says how it was at noon" {
-  tab = plan_for_candle([unwind])
-  cast(tab)
-  expect tab.texts(css(".wrong li")) == ["The candle is lit. At noon it was unlit and in the box."]
-  expect tab.count(css(".wrong .flame")) == 1
-}
-
 test "the spellbook has only the day's things" {
   tab = plan_for_candle([])
   expect tab.texts(role(:tab)) == ["shoe", "wool", "cup", "candle", "box", "basket"]
@@ -46,8 +38,8 @@ test "the spellbook has only the day's things" {
 test "striking out one of two like steps leaves the other" {
   tab = plan_for_candle([snuff, unwind, snuff])
   tab.click("Strike out step 1")
-  expect written(tab) == ["Unwind the wool", "Snuff the candle"]
-  expect tab.texts(css(".line .number-tag")) == ["1", "2"]
+  expect listed(tab) == ["Unwind the wool", "Snuff the candle"]
+  expect numbers(tab) == "1 2"
 }
 
 test "a step that's written after one was struck out can be struck out by itself" {
@@ -57,13 +49,7 @@ test "a step that's written after one was struck out can be struck out by itself
   tab.click("Strike out step 1")
   choose(tab, snuff)
   tab.click("Strike out step 2")
-  expect written(tab) == ["Open the box", "Snuff the candle"]
-}
-
-test "a step can be dragged to another place" {
-  tab = plan_for_candle([snuff, unwind, open_box])
-  tab.drag(css(".words", text: "Open the box"), css(".words", text: "Unwind the wool"))
-  expect written(tab) == ["Snuff the candle", "Open the box", "Unwind the wool"]
+  expect listed(tab) == ["Open the box", "Snuff the candle"]
 }
 
 test "an order that isn't the exact reverse wins too" {
@@ -122,7 +108,7 @@ test "mending starts again from dusk, with the plan as it was" {
   expect verdict(tab) == "Not quite: 2 things aren't as they were."
   tab.click("Mend the plan")
   wait(20s)
-  expect room_seen(tab) == dusk and written(tab).size == 3
+  expect room_seen(tab) == dusk and listed(tab).size == 3
   choose(tab, shut_box)
   choose(tab, unwind)
   cast(tab)

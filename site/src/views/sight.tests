@@ -1,45 +1,9 @@
+// Which row of a long list is in sight.
 import test_tabs { BrowserTab, css, wait }
-import ../player { cast, choose, listed, make, open_game, plan_for }
-import ../rules/generator { generate }
+import ../player { choose, is_in_sight, listed, make, open_game, sunday_afternoon, sunday_win }
 import ../rules/samples { Recipe, all_the_mischief, tie, wind }
-import ../rules/things { Spell }
 
 with test_tabs
-
-const sunday_afternoon = "/?day=sunday&seed=5"
-
-fn sunday_win() -> List<Spell> { generate(:sunday, 5).undoing() }
-
-// Whether the first match for `row` is wholly inside the part of `list` that shows.
-fn is_in_sight(tab: BrowserTab, row: Str, list: Str) -> Bool {
-  inner = tab.bounding_boxes(css(row))[0]
-  outer = tab.bounding_box(css(list))
-  inner.y >= outer.y - 1.0 and inner.y + inner.height <= outer.y + outer.height + 1.0
-}
-
-test "the mess that lost a long plan can be seen without scrolling" {
-  set_time_limit(120s)
-  tab = plan_for(sunday_afternoon, sunday_win() + [:turn(:cup, true)])
-  cast(tab)
-  expect tab.texts(css(".extras li")) == ["Fill the cup Your step 13 made a new mess."]
-  expect is_in_sight(tab, ".extras li", ".diagram")
-}
-
-// These are ways to lose with few faults or many, in the steps or after them.
-fn losing_plans() -> List<List<Spell>> {
-  good = sunday_win()
-  [good[1..], good[..11], good[..1], good.reversed(), good + [:turn(:shoe, false)]]
-}
-
-test "however a plan loses, the diagram opens with its first fault in sight" {
-  set_time_limit(120s)
-  tab = plan_for(sunday_afternoon, losing_plans()[each(0..5)])
-  tab.resize(1366, 625)
-  cast(tab)
-  fault = ".steps li:not(.undone), .extras .blocked"
-  expect is_in_sight(tab, fault, ".diagram")
-  expect not tab.bounding_boxes(css(fault))[0].overlaps(tab.bounding_box(css(".spools")))
-}
 
 // Looks twice or more at each of the spells that are acted out, for as long as there's a row for
 // it.

@@ -35,3 +35,10 @@ test "another go at the same day is a new afternoon each time, after a win or a 
 
   expect afternoons.size == 3
 }
+
+test "the verdict pictures a thing as it is now, and says how it was at noon" {
+  tab = plan_for_candle([unwind])
+  cast(tab)
+  expect tab.texts(css(".wrong li")) == ["The candle is lit. At noon it was unlit and in the box."]
+  expect tab.count(css(".wrong .flame")) == 1
+}
