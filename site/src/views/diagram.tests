@@ -98,6 +98,17 @@ test "a step is out of turn if what it waits for was missing or out of order, me
   expect tab.texts(css(".steps .mistimed b")) == ["Shut the box"]
 }
 
+test "a step that's tried twice goes by its first try, and the key counts only the needed steps" {
+  tab = plan_for_candle([shut_box, unwind, snuff, open_box, wool_in, candle_in, shut_box])
+  cast(tab)
+  expect tab.texts(css(".steps .note")).last()
+    == "Shut the box Your step 1 was blocked. The box is already shut."
+  expect tab.texts(css(".extras small"))
+    == ["Your step 5 made a new mess.", "Your step 7 made a new mess."]
+  expect tab.texts(css(".key li"))
+    == ["3 undone", "2 blocked", "0 out of turn", "0 spoiled", "0 missing"]
+}
+
 test "each knot has the same sign as its entry in the key" {
   tab = muddled()
   knots = List.filled_by(5, row => tab.attribute(in_row(row + 1, ".knot .glyph"), "d"))

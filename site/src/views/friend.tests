@@ -5,7 +5,7 @@ import ../player {
 }
 import ../rules/samples {
   all_the_mischief, boxed_shoe_code, drain, fill, hidden_cat_code, mischief_code, open_box,
-  shoe_out, shut_box, snuff, untie,
+  shoe_out, shut_box, snuff, tie, untie,
 }
 import ../rules/things { Spell }
 
@@ -97,6 +97,17 @@ test "a damaged link gives the first screen and says so, even if it names a day 
   tab.click("Play Monday")
   tab.click("The week")
   expect not tab.is_visible(damaged)
+}
+
+test "a damaged link's message stays through practice, and goes once something is started" {
+  tab = open_game("/?made=0400101010000631301168")
+  expect tab.is_visible(damaged)
+  choose(tab, tie)
+  wait(2s)
+  expect tab.is_visible(damaged)
+  tab.click("Make an afternoon")
+  tab.click("The week")
+  expect tab.is_visible("Play Monday") and not tab.is_visible(damaged)
 }
 
 test "a friend's verdict offers making in place of another day, after a win or a loss" {

@@ -141,3 +141,14 @@ test "a friend who stays finds the round that was handed over still ready to wat
   expect watch(tab)
     == ["Tie the shoe.", "Put the shoe in the box.", "Shut the box.", "Light the candle."]
 }
+
+test "the question names a maker's list, and otherwise a plan" {
+  for (tab, loss) in [
+    (make_one_spell(true), "list"),
+    (play_until(:at(:planning)), "plan"),
+    (arrive(:handed_over), "plan"),
+  ] {
+    tab.click("The week")
+    expect tab.is_visible("You can't come back to it, or to your {loss}.")
+  }
+}

@@ -173,6 +173,21 @@ test "on a phone, a change that's refused brings its reason into view" {
   expect tab.bounding_box(css(".caption")).y.round() >= 0.0
 }
 
+test "each refusal or change replaces the caption of the one before" {
+  tab = make(packed_wool)
+  tab.click("Strike out spell 1")
+  expect caption(tab) == "That would block spell 2: “The basket is shut.”"
+  choose(tab, :turn(:basket, true))
+  expect caption(tab) == "That would take back spell 3."
+  tab.click("Strike out spell 2")
+  expect caption(tab) == "That would make spell 3 take back spell 1."
+  choose(tab, tie)
+  expect caption(tab) == "Tie the shoe."
+  tab.click("Rub out the last spell")
+  expect caption(tab) == "Your afternoon ends with spell 3: Shut the basket."
+  expect listed(tab) == packed_wool.spells.map(describe)
+}
+
 test "noon can be changed once the list is empty, starting from that noon" {
   tab = make(Recipe { arranging: [light], spells: [tie] })
   expect not tab.is_visible("Change noon")

@@ -133,6 +133,31 @@ test "on a phone, a row's buttons suit a thumb, a swipe scrolls, and a finger th
   expect tab.bounding_box(css(".caption")).y < 0.0
 }
 
+test "on a phone, a swipe on a handle moves its row at once, in either list" {
+  set_time_limit(120s)
+  spells = [tie, light, wind]
+  tab = if each(true, false) { plan_for_candle(spells) } else { make(Recipe { spells }) }
+  tab.resize(390, 800)
+  tab.scroll_by(css("html"), 0, 2000)
+  hold(tab, :finger, from: 2, to: 0)
+  tab.finger_up()
+  expect listed(tab) == [wind, tie, light].map(describe)
+}
+
+test "on a phone, a maker's handle and cross are larger than a plan's" {
+  set_time_limit(120s)
+  for (tab, cross, handle_size, cross_size) in [
+    (plan_for_candle([tie]), "Strike out step 1", 32.0, 26.0),
+    (make(Recipe { spells: [tie] }), "Strike out spell 1", 44.0, 44.0),
+  ] {
+    tab.resize(390, 800)
+    for (button, size) in [("Move Tie the shoe", handle_size), (cross, cross_size)] {
+      box = tab.bounding_box(button)
+      expect box.width.round() == size and box.height.round() == size
+    }
+  }
+}
+
 test "the longest list can be tidied and handed over, and leaves no trace of that" {
   set_time_limit(120s)
   tab = make(all_the_mischief)
@@ -233,6 +258,26 @@ test "however a step is held and the button is pressed, no order is cast that is
   expect tab.is_visible("Cast the plan") and showing(tab) == seen
 }
 
+test "a held step goes back when another is written, and the plan can then be cast" {
+  set_time_limit(120s)
+  tab = plan_for_candle([unwind, snuff, open_box])
+  hold(tab, :keys, from: 2, to: 0)
+  choose(tab, candle_in)
+  wait(1s)
+  expect showing(tab) == [unwind, snuff, open_box, candle_in].map(describe)
+  expect numbers(tab) == "1 2 3 4" and tab.is_enabled("Cast the plan")
+}
+
+test "a held spell goes back when another is chosen, and the link has them as they were chosen" {
+  set_time_limit(120s)
+  tab = make(boxed_shoe)
+  hold(tab, :keys, from: 3, to: 0)
+  choose(tab, wind)
+  wait(1s)
+  expect showing(tab) == [tie, shoe_in, shut_box, light, wind].map(describe)
+  expect copy_link(tab) == "/?made=050010101000063113011122"
+}
+
 test "a step that's held in its own place doesn't stop the plan from being cast" {
   set_time_limit(120s)
   tab = plan_for_candle([unwind, snuff])
@@ -274,6 +319,21 @@ test "the list can't be passed on while a spell is in the air, and drawn out of 
 
 fn announced(tab: BrowserTab) -> List<Text> {
   tab.texts(css("[aria-live], [role=status], [role=alert]")).filter(words => not words.is_empty())
+}
+
+test "a plan that's mended by a move is announced and numbered again, and wins one star" {
+  set_time_limit(120s)
+  tab = plan_for_candle([unwind, snuff, candle_in, shut_box, open_box])
+  cast(tab)
+  expect verdict(tab).starts_with("Not quite")
+  tab.click("Mend the plan")
+  hold(tab, :keys, from: 4, to: 2)
+  expect tab.is_disabled("Cast the plan")
+  tab.press("space")
+  expect announced(tab).has("Dropped Open the box, 3 of 5 in Your plan.")
+  expect numbers(tab) == "1 2 3 4 5" and caption(tab) == "Your plan ends with step 5: Shut the box."
+  cast(tab)
+  expect stars_won(tab) == "1 of 3 stars"
 }
 
 test "a refused move is announced with its reason, and isn't said to have been made" {

@@ -42,6 +42,15 @@ test "striking out one of two like steps leaves the other" {
   expect numbers(tab) == "1 2"
 }
 
+test "striking out the only step leaves the plan as it began" {
+  tab = plan_for_candle([snuff])
+  expect tab.count(css(".hint")) == 0
+  tab.click("Strike out step 1")
+  expect tab.is_disabled("Cast the plan")
+  expect tab.has_text(css(".hint"), "Pick a thing from the spellbook")
+  expect caption(tab) == "Six o'clock. Oh dear. How did it all go?"
+}
+
 test "a step that's written after one was struck out can be struck out by itself" {
   tab = plan_for_candle([snuff, unwind, open_box])
   tab.click("Strike out step 1")

@@ -1,7 +1,9 @@
 // Which row of a long list is in sight.
 import test_tabs { BrowserTab, css, wait }
-import ../player { choose, is_in_sight, listed, make, open_game, sunday_afternoon, sunday_win }
-import ../rules/samples { Recipe, all_the_mischief, tie, wind }
+import ../player {
+  cast, choose, is_in_sight, listed, make, open_game, plan_for_candle, sunday_afternoon, sunday_win,
+}
+import ../rules/samples { Recipe, all_the_mischief, snuff, tie, unwind, wind }
 
 with test_tabs
 
@@ -34,6 +36,20 @@ test "the spell that's being acted out stays in sight in every list, and so does
   expect_to_follow(tab, ".steps [aria-current]", ".diagram", 12)
 }
 
+test "a long plan follows its end as it's written, but not as it's tidied or reopened" {
+  set_time_limit(120s)
+  tab = plan_for_candle(List.filled(21, snuff))
+  expect is_in_sight(tab, ".lines li:last-child", ".lines")
+  expect not is_in_sight(tab, ".lines li:first-child", ".lines")
+  tab.scroll_by(css(".lines"), 0, -2000)
+  tab.click("Strike out step 1")
+  expect listed(tab).size == 20 and is_in_sight(tab, ".lines li:first-child", ".lines")
+
+  cast(tab)
+  tab.click("Mend the plan")
+  expect is_in_sight(tab, ".lines li:first-child", ".lines")
+}
+
 test "the end of a maker's long list is in sight" {
   set_time_limit(120s)
   tab = make(all_the_mischief)
@@ -49,6 +65,9 @@ test "a maker's long list stays where it is as it's tidied, but follows its end"
   tab.click("Strike out spell 1")
   tab.drag(css(".words", text: "Wind the wool"), css(".words", text: "Open the trunk"))
   expect listed(tab)[0] == "Wind the wool"
+
+  // Nor does a refused spell move it, whether it's blocked or takes one back.
+  for spell in [wind, unwind] { choose(tab, spell) }
   expect is_in_sight(tab, ".listed li:first-child", ".listed")
   expect not is_in_sight(tab, ".listed li:last-child", ".listed")
   if each(true, false) { choose(tab, tie) } else { tab.click("Rub out the last spell") }
