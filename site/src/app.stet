@@ -97,7 +97,7 @@ view Controls() {
       :reviewing => <Verdict round={round}/>
     }
   } else if making.draft is not none {
-    <Spellbook on.choose={making.choose(value)}/>
+    <Spellbook on.choose={maker.write_down(value)}/>
   } else {
     <Spellbook on.choose={game.practice(value)}/>
   }

@@ -14,9 +14,6 @@ pub var taken_back: Int? = none
 // If the last change to the list was refused, this is why.
 pub var snag: Snag? = none
 
-// A long list is scrolled to its end whenever this goes up. Tidying leaves it where it is.
-pub var changes_at_end = 0
-
 pub live has_spells = @draft is some(draft) and not draft.spells().is_empty()
 
 pub fn begin() {
@@ -41,7 +38,6 @@ pub fn change_noon() {
 
 pub fn rub_out() {
   if edit @draft is some(current) { current.rub_out() }
-  @changes_at_end += 1
   settle()
 }
 
@@ -65,14 +61,16 @@ fn settle_revision(snag: Snag?) {
   if snag is not none { bring_refusal_into_view() }
 }
 
-pub fn choose(spell: Spell) {
-  before = @draft else return
+// Returns false if the spell is refused.
+pub fn choose(spell: Spell) -> Bool {
+  before = @draft else return false
   var after = before
   refusal = after.choose(spell)
   @draft = after
   settle()
   if refusal is some(:takes_back(at)) { @taken_back = at } else { perform(spell, before, after) }
-  if refusal is none { @changes_at_end += 1 } else { bring_refusal_into_view() }
+  if refusal is not none { bring_refusal_into_view() }
+  refusal is none
 }
 
 // On a phone, a maker who has scrolled down to the list wouldn't see why it hasn't changed.

@@ -33,5 +33,5 @@ test "the help explains making, and a maker can read it without losing the list"
     == ["Arrange noon.", "Make mischief.", "Pass it on."]
   expect tab.has_text(css(".help"), "strike out any spell or move it up or down")
   tab.click("Got it")
-  expect tab.count(css(".listed li")) == 4
+  expect tab.count(css(".lines li")) == 4
 }

@@ -4,12 +4,19 @@ import extra/sortable
 import ../rules/code { can_be_shared, fewest_to_share }
 import ../rules/draft { Draft }
 import ../rules/things { Spell }
-import ../rules/words { describe }
-import ../scene/picture { SpellPicture }
 import ../state/game
 import ../state/making
 import ./share { Uncopied, link_to }
-import ./sight { KeepInSight }
+import ./spell_list { EmptyList, Row, SpellList }
+
+pub fn write_down(spell: Spell) {
+  if making.choose(spell) { spell_list.show_end() }
+}
+
+fn rub_out() {
+  making.rub_out()
+  spell_list.show_end()
+}
 
 pub view MakeButton() {
   <button class="quiet" on.click={game.make()}>
@@ -34,30 +41,21 @@ view Arranging() {
 
 // The buttons are above the list, so that they stay put as it grows and shrinks.
 view Listing(draft: Draft) {
-  live board = sortable.board(
-    [draft.afternoon.timeline.spells],
-    spell => spell,
-    spell => describe(spell),
+  // No spell is ever listed twice, so each is its own id.
+  live list = spell_list.movable(
+    draft.spells().map(spell => Row { id: spell, spell }),
     on.move: put_down(value),
   )
   live link = link_to(:friend, draft.afternoon)
 
-  // The board tells a screen reader of a drop before it's known whether the move is refused.
-  // Lifting the spell and dropping it where it still is puts that right, before any of it is drawn.
   fn put_down(move: sortable.Move<Spell>) {
     making.reorder(move)
-    if making.snag is not none {
-      for _ in 0..2 { @board.lift_by_handle(move.id) }
-    }
+    if making.snag is not none { @list.announce_unmoved(move.id) }
   }
 
   count = draft.spells().size
   is_ready = can_be_shared(draft.afternoon)
-
-  // A spell isn't moved until it's put down, so meanwhile a friend wouldn't get the order that
-  // shows.
-  is_moving = @board.planned is some(move) and move.to != move.from
-  can_pass_on = is_ready and not is_moving
+  can_pass_on = is_ready and not @list.is_moving
 
   <hgroup>
     <h2>"Your afternoon"</h2>
@@ -71,7 +69,7 @@ view Listing(draft: Draft) {
     </p>
   </hgroup>
   <div class="tools">
-    <button class="quiet rub-out" disabled={count == 0} on.click={making.rub_out()}>
+    <button class="quiet rub-out" disabled={count == 0} on.click={rub_out()}>
       <Icon name={icons.eraser}/>
       "Rub out the last spell"
     </button>
@@ -86,33 +84,18 @@ view Listing(draft: Draft) {
   </div>
   <Uncopied link={@link}/>
   if count == 0 {
-    <div class="blank">
-      <p>"Each spell that you choose now is written down here."</p>
-      <button class="quiet" on.click={making.change_noon()}>
+    <EmptyList class="no-spells" hint="Each spell that you choose now is written down here.">
+      <button class="quiet change-noon" on.click={making.change_noon()}>
         <Icon name={icons.sun}/>"Change noon"
       </button>
-    </div>
+    </EmptyList>
   } else {
-    <div class="listed">
-      <sortable.Column board={@board} index={0} label="Your afternoon">
-        view row(spell) { <Line number={draft.position(spell) + 1} spell={spell}/> }
-      </sortable.Column>
-    </div>
-    <KeepInSight row=".listed li:last-child" cue={making.changes_at_end}/>
+    <SpellList
+      list={@list}
+      label="Your afternoon"
+      noun="spell"
+      suits_thumbs
+      on.strike_out={making.strike_out(value)}
+    />
   }
-}
-
-view Line(number: Int, spell: Spell) {
-  <div class="line">
-    <span class="number-tag">{number}</span>
-    <SpellPicture spell={spell}/>
-    <span class="words">{describe(spell)}</span>
-    <button
-      class="ghost icon small"
-      aria-label="Strike out spell {number}"
-      on.click={making.strike_out(spell)}
-    >
-      <Icon name={icons.x}/>
-    </button>
-  </div>
 }

@@ -8,6 +8,7 @@ import ../rules/samples {
   shoe_in, shoe_out, shut_box, snuff, tie, untie, unwind, wake, wind,
 }
 import ../rules/things { Spell }
+import ../rules/words { describe }
 
 with test_tabs
 

@@ -101,7 +101,7 @@ test "a move that would spoil a spell is refused, and the row goes back" {
     tab.press("space")
     wait(1s)
     expect caption(tab) == words and listed(tab) == packed_wool.spells.map(describe)
-    tops = tab.bounding_boxes(css(".listed li")).map(box => box.y)
+    tops = tab.bounding_boxes(css(".lines li")).map(box => box.y)
     expect tops[0] < tops[1] < tops[2] and copy_link(tab) == link
   }
 }
@@ -112,15 +112,15 @@ test "on a phone, a row's buttons suit a thumb, a swipe scrolls, and a finger th
   tab = make(Recipe { spells })
   tab.resize(320, 640)
   expect not tab.overflows_horizontally(css("html"))
-  buttons = tab.bounding_boxes(css(".listed button"))
+  buttons = tab.bounding_boxes(css(".lines button"))
   expect buttons.count(box => box.width >= 44.0 and box.height >= 44.0) == 12
 
   tab.scroll_by(css("html"), 0, 2000)
-  top = tab.bounding_box(css(".listed")).y
+  top = tab.bounding_box(css(".lines")).y
   tab.finger_down(words_of(light), 10.0, 10.0)
   tab.finger_move(words_of(light), 10.0, 110.0)
   tab.finger_up()
-  expect tab.bounding_box(css(".listed")).y > top + 50.0 and listed(tab) == spells.map(describe)
+  expect tab.bounding_box(css(".lines")).y > top + 50.0 and listed(tab) == spells.map(describe)
 
   tab.scroll_by(css("html"), 0, 2000)
   tab.finger_down(words_of(light), 10.0, 10.0)

@@ -53,23 +53,23 @@ test "a long plan follows its end as it's written, but not as it's tidied or reo
 test "the end of a maker's long list is in sight" {
   set_time_limit(120s)
   tab = make(all_the_mischief)
-  expect is_in_sight(tab, ".listed li:last-child", ".listed")
-  expect not is_in_sight(tab, ".listed li:first-child", ".listed")
+  expect is_in_sight(tab, ".lines li:last-child", ".lines")
+  expect not is_in_sight(tab, ".lines li:first-child", ".lines")
 }
 
 test "a maker's long list stays where it is as it's tidied, but follows its end" {
   set_time_limit(120s)
   unpacking = all_the_mischief.spells[..14]
   tab = make(Recipe { ..all_the_mischief, spells: [tie, unpacking[0], wind] + unpacking[1..] })
-  tab.scroll_by(css(".listed"), 0, -2000)
+  tab.scroll_by(css(".lines"), 0, -2000)
   tab.click("Strike out spell 1")
   tab.drag(css(".words", text: "Wind the wool"), css(".words", text: "Open the trunk"))
   expect listed(tab)[0] == "Wind the wool"
 
   // Nor does a refused spell move it, whether it's blocked or takes one back.
   for spell in [wind, unwind] { choose(tab, spell) }
-  expect is_in_sight(tab, ".listed li:first-child", ".listed")
-  expect not is_in_sight(tab, ".listed li:last-child", ".listed")
+  expect is_in_sight(tab, ".lines li:first-child", ".lines")
+  expect not is_in_sight(tab, ".lines li:last-child", ".lines")
   if each(true, false) { choose(tab, tie) } else { tab.click("Rub out the last spell") }
-  expect is_in_sight(tab, ".listed li:last-child", ".listed")
+  expect is_in_sight(tab, ".lines li:last-child", ".lines")
 }

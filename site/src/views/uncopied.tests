@@ -54,7 +54,7 @@ fn expect_harmless(tab: BrowserTab, button: Str, query: Str) {
     (box, dismiss) = (tab.bounding_box(css(notice)), tab.bounding_box("Dismiss"))
 
     // The list stands for its rows, some of which are scrolled out of sight behind its edge.
-    controls = tab.bounding_boxes(css("button:not(.listed *, .diagram *), .listed, .diagram"))
+    controls = tab.bounding_boxes(css("button:not(.lines *, .diagram *), .lines, .diagram"))
     expect controls.filter(other => other.overlaps(box)) == [dismiss]
     tab.tap("Dismiss")
     expect tab.count(css(notice)) == 0
