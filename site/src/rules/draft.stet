@@ -5,12 +5,10 @@ import ./proofs/threads { can_wait, is_free_to_wait, stays_direct }
 import ./room { Obstacle, Room }
 import ./things { Spell, Thing, spells_for }
 
-// `at` is the position of the listed spell that would be taken back.
-pub type Refusal = impossible | takes_back(at: Int)
-
-// The first spell that a change to the list would spoil. The change isn't made, so its positions
-// are in the list as it still stands.
-pub type Snag = blocked(at: Int, obstacle: Obstacle) | takes_back(at: Int, earlier: Int)
+// Why a change to the list is refused. `at` is the first listed spell that would go wrong, or none
+// if it's a new spell that would. The change isn't made, so the positions are in the list as it
+// still stands.
+pub type Refusal = blocked(at: Int?, obstacle: Obstacle) | takes_back(at: Int?, earlier: Int)
 
 pub type Draft { pub readonly afternoon: Afternoon, pub readonly is_arranging: Bool = true }
   // Nothing is recorded until the clock has started.
@@ -43,11 +41,15 @@ pub fn Draft.change_noon(edit self) {
 // Returns none if the spell can come next.
 fn Draft.refusal(self, spell: Spell) -> Refusal? {
   claim (result is none) == can_come_next(self, spell)
-  claim (result == :impossible) == not @room().allows(spell)
-  claim if result is some(:takes_back(at)) { takes_back(spell, @spells(), at) }
+  claim (result is some(:blocked(_, _))) == not @room().allows(spell)
+  claim match result {
+    some(:blocked(at, obstacle)) => at is none and @room().obstacle(spell) == obstacle
+    some(:takes_back(at, earlier)) => at is none and takes_back(spell, @spells(), earlier)
+    none => true
+  }
 
-  if not @room().allows(spell) { return :impossible }
-  :takes_back(try cancelled_by(spell, @spells()))
+  if @room().obstacle(spell) is some(obstacle) { return :blocked(none, obstacle) }
+  :takes_back(none, try cancelled_by(spell, @spells()))
 }
 
 // Casts the spell, or else says why it's refused.
@@ -80,14 +82,15 @@ pub fn Draft.rub_out(edit self) {
 
 // Takes the listed spells in a new order, or with some struck out, provided that they could have
 // been chosen like that from noon.
-pub fn Draft.revise(edit self, spells: [Spell]) -> Snag? {
+pub fn Draft.revise(edit self, spells: [Spell]) -> Refusal? {
   proved require every spell in spells { @spells().has(spell) }
   spec noon = old @afternoon.noon()
   claim never panics
   claim @afternoon.noon() == noon and @is_arranging == old @is_arranging
   claim (result is none) == is_fair(noon, spells)
-  claim if result is some(snag) {
-    identical(self, old self) and any at in 0..spells.size { is_first_snag(self, spells, at, snag) }
+  claim if result is some(refusal) {
+    identical(self, old self)
+      and any at in 0..spells.size { is_first_fault(self, spells, at, refusal) }
   } else {
     @spells() == spells and @room() == destination(noon, spells)
   }
@@ -102,9 +105,8 @@ pub fn Draft.revise(edit self, spells: [Spell]) -> Snag? {
     proof begins_unblocked(noon, spells, done + 1)
     refusal = revised.choose(spell) else continue
     return match refusal {
-      :impossible =>
-        :blocked(@position(spell), revised.room().obstacle(spell) else panic("it's impossible"))
-      :takes_back(at) => :takes_back(@position(spell), @position(spells[at]))
+      :blocked(_, obstacle) => :blocked(@position(spell), obstacle)
+      :takes_back(_, earlier) => :takes_back(@position(spell), @position(spells[earlier]))
     }
   }
 
@@ -113,7 +115,7 @@ pub fn Draft.revise(edit self, spells: [Spell]) -> Snag? {
 }
 
 // No spell is ever listed twice, so a spell has just one position.
-pub fn Draft.position(self, spell: Spell) -> Int {
+fn Draft.position(self, spell: Spell) -> Int {
   @spells().find(spell) else panic("the spell is listed")
 }
 
@@ -143,13 +145,14 @@ spec fn is_fair(noon: Room, spells: [Spell]) -> Bool {
   destination(noon, spells) is not none and is_direct(spells)
 }
 
-// Whether all is well with `spells` until `at`, and the snag is true of the spell that's there.
-spec fn is_first_snag(draft: Draft, spells: [Spell], at: Int, snag: Snag) -> Bool {
+// Whether all is well with `spells` until `at`, and the refusal is true of the spell that's there.
+spec fn is_first_fault(draft: Draft, spells: [Spell], at: Int, refusal: Refusal) -> Bool {
   room = destination(draft.afternoon.noon(), spells[..at]) else return false
-  is_direct(spells[..at]) and match snag {
-    :blocked(listed, obstacle) =>
+  is_direct(spells[..at]) and match refusal {
+    :blocked(none, _) | :takes_back(none, _) => false
+    :blocked(some(listed), obstacle) =>
       draft.spells().get(listed) == spells[at] and room.obstacle(spells[at]) == obstacle
-    :takes_back(listed, earlier) => draft.spells().get(listed) == spells[at]
+    :takes_back(some(listed), earlier) => draft.spells().get(listed) == spells[at]
       and any other in 0..at {
         draft.spells().get(earlier) == spells[other] and takes_back(spells[at], spells[..at], other)
       }

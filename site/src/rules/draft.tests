@@ -8,7 +8,7 @@ import ./samples {
 test "arranging records nothing, and refuses only what's impossible" {
   var draft = Draft(practice_room())
   for spell in hidden_cat.arranging { expect draft.choose(spell) is none }
-  expect draft.choose(:turn(:cat, true)) == :impossible
+  expect draft.choose(:turn(:cat, true)) == :blocked(none, :inside(:cat, :box))
   draft.start_clock()
   expect draft.spells().is_empty() and draft.afternoon.noon().holder(:cat) == :box
 
@@ -18,9 +18,9 @@ test "arranging records nothing, and refuses only what's impossible" {
 
 test "a refused spell says why, and isn't listed" {
   var draft = draft_of(Recipe { spells: [tie, light] })
-  expect draft.choose(untie) == :takes_back(0)
-  expect draft.choose(light.opposite()) == :takes_back(1)
-  expect draft.choose(:put_in(:cup, :box)) == :impossible
+  expect draft.choose(untie) == :takes_back(none, 0)
+  expect draft.choose(light.opposite()) == :takes_back(none, 1)
+  expect draft.choose(:put_in(:cup, :box)) == :blocked(none, :left_on(:cup))
   expect draft.spells() == [tie, light]
 }
 
@@ -30,7 +30,7 @@ test "rubbing out a spell puts the room back, and uncovers the spell before" {
   draft.rub_out()
   expect draft.spells() == spells[..2]
   expect draft.room().is_on(:basket) and draft.room().holder(:wool) == :basket
-  expect draft.choose(:take_out(:wool, :basket)) == :takes_back(1)
+  expect draft.choose(:take_out(:wool, :basket)) == :takes_back(none, 1)
 }
 
 test "noon can only be changed while the list is empty" {

@@ -49,8 +49,7 @@ view Listing(draft: Draft) {
   live link = link_to(:friend, draft.afternoon)
 
   fn put_down(move: sortable.Move<Spell>) {
-    making.reorder(move)
-    if making.snag is not none { @list.announce_unmoved(move.id) }
+    if not making.reorder(move) { @list.announce_unmoved(move.id) }
   }
 
   count = draft.spells().size

@@ -1,5 +1,5 @@
 // The room, and the line of words under it.
-import ../rules/draft { Draft, Snag }
+import ../rules/draft { Draft, Refusal }
 import ../rules/words { describe, explain }
 import ../scene/apprentice { Mood }
 import ../scene/scene { Scene }
@@ -56,8 +56,7 @@ fn stillness() -> Text {
 }
 
 fn state_of_draft(draft: Draft) -> Text {
-  if making.taken_back is some(at) { return "That would take back spell {at + 1}." }
-  if making.snag is some(snag) { return explain_snag(snag) }
+  if making.refusal is some(refusal) and explain_refusal(refusal) is some(words) { return words }
   if draft.is_arranging {
     return "Arrange the room as you want it at noon, and then start the clock."
   }
@@ -67,9 +66,13 @@ fn state_of_draft(draft: Draft) -> Text {
   "Your afternoon ends with spell {draft.spells().size}: {describe(last)}."
 }
 
-fn explain_snag(snag: Snag) -> Text {
-  match snag {
-    :blocked(at, obstacle) => "That would block spell {at + 1}: “{explain(obstacle)}”"
-    :takes_back(at, earlier) => "That would make spell {at + 1} take back spell {earlier + 1}."
+// It's none for a new spell that's blocked, which is acted out and captioned as any blocked one is.
+fn explain_refusal(refusal: Refusal) -> Text? {
+  match refusal {
+    :blocked(none, _) => none
+    :blocked(some(at), obstacle) => "That would block spell {at + 1}: “{explain(obstacle)}”"
+    :takes_back(none, earlier) => "That would take back spell {earlier + 1}."
+    :takes_back(some(at), earlier) =>
+      "That would make spell {at + 1} take back spell {earlier + 1}."
   }
 }
