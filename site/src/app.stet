@@ -5,7 +5,8 @@ import widgets/toasts
 import ./rules/round { Round }
 import ./state/acting
 import ./state/game
-import ./state/making
+import ./state/playing
+import ./state/replays
 import ./state/saved
 import ./state/sound { BrowserSpeaker, Speaker }
 import ./views/diagram { Diagram }
@@ -37,12 +38,10 @@ claim before saved.record(day, stars) {
 // The afternoon is only acted out as a round leaves its first phase, which it never comes back to.
 claim before acting.perform_afternoon(_) { Round.move_on(from: :ready) returned true }
 
-live is_at_home = game.round is none and making.draft is none
-
 view Page() {
   <div class="page dark">
     <Header/>
-    <main class.at-home={@is_at_home}>
+    <main class.at-home={game.is_at_home}>
       <Theater/>
       <div class="controls" tabindex="-1"><Controls/></div>
       <div class="scroll light" tabindex="-1"><Scroll/></div>
@@ -57,7 +56,7 @@ view Header() {
 
   <header>
     <h1>"Undo the Afternoon"</h1>
-    if not @is_at_home {
+    if not game.is_at_home {
       <button class="ghost" aria-label="The week" on.click={game.leave()}>
         <Icon name={icons.calendar_days}/>
         <span class="wide-only">"The week"</span>
@@ -67,7 +66,7 @@ view Header() {
       class="ghost"
       aria-label="How to play"
       on.click={
-        game.pause()
+        playing.pause()
         @shows_help = true
       }
     >
@@ -88,33 +87,29 @@ view Header() {
 
 // What's under the room.
 view Controls() {
-  if game.round is some(round) {
-    match round.phase {
+  match game.activity {
+    :at_home => <Spellbook on.choose={game.practice(value)}/>
+    :making(_) => <Spellbook on.choose={maker.write_down(value)}/>
+    :playing(round) => match round.phase {
       :ready => <ReadyControls round={round}/>
       :watching => <WatchingControls round={round}/>
       :planning => <Spellbook on.choose={plan.write_down(value)}/>
       :casting => <CastingControls round={round}/>
       :reviewing => <Verdict round={round}/>
     }
-  } else if making.draft is not none {
-    <Spellbook on.choose={maker.write_down(value)}/>
-  } else {
-    <Spellbook on.choose={game.practice(value)}/>
   }
 }
 
 // The sheet of paper beside the room.
 view Scroll() {
-  if game.round is some(round) {
-    match round.phase {
+  match game.activity {
+    :at_home => <Home/>
+    :making(draft) => <Maker draft={draft}/>
+    :playing(round) => match round.phase {
       :ready | :watching => <VanishingInk round={round}/>
       :planning => <Plan round={round}/>
       :casting => <PlanInProgress round={round}/>
-      :reviewing => <Diagram review={round.review()}/>
+      :reviewing => <Diagram review={round.review()} on.replay={replays.replay(round, value)}/>
     }
-  } else if making.draft is some(draft) {
-    <Maker draft={draft}/>
-  } else {
-    <Home/>
   }
 }

@@ -1,24 +1,27 @@
-// What the player is doing, and what each of their choices sets going.
+// Whether the player is at home, making an afternoon or playing one, and the ways between those.
 import router
-import extra/sortable
 import widgets/dialog
 import ../rules/code { can_be_shared, decode }
+import ../rules/draft { Draft }
 import ../rules/room { practice_room }
-import ../rules/round { Phase, Round }
+import ../rules/round { Round }
 import ../rules/things { Spell, Thing }
-import ../rules/tunes { winning_tune }
 import ../rules/week { Day }
 import ./acting
 import ./making
-import ./saved
-import ./sound
-import ./stage
+import ./playing
 
-// How long the room stays as a replay leaves it.
-const lingering = 2s
+// Home is the first screen, whose room is for practice.
+pub type Activity = at_home | making(draft: Draft) | playing(round: Round)
 
-// It's none while the player is practicing, or making an afternoon.
-pub var round: Round? = none
+// A round and a draft never go on at once, since each is begun by way of `go_home`.
+pub live activity: Activity = match (playing.round, making.draft) {
+  (some(round), _) => :playing(round)
+  (none, some(draft)) => :making(draft)
+  (none, none) => :at_home
+}
+
+pub live is_at_home = @activity is :at_home
 
 // A round that a maker handed over may be the only copy of its afternoon.
 var is_handed_over = false
@@ -29,13 +32,19 @@ pub var is_link_damaged = false
 // The thing whose page of the spellbook is open.
 pub var selected = Thing.shoe
 
-pub live things: List<Thing> = @round?.day()?.things() else Thing.all
+pub live things: List<Thing> = playing.round?.day()?.things() else Thing.all
 
 // From the first spell until the verdict, leaving loses something that can't be had again. So it
 // does while a maker's list has a spell, and once that list has been handed over.
-live is_under_way = @round?.phase is some(:watching | :planning | :casting)
-  or (@round?.phase == :ready and @is_handed_over)
-  or making.has_spells
+live is_under_way = match @activity {
+  :at_home => false
+  :making(draft) => not draft.spells().is_empty()
+  :playing(round) => match round.phase {
+    :ready => @is_handed_over
+    :watching | :planning | :casting => true
+    :reviewing => false
+  }
+}
 
 pub fn select(thing: Thing) { @selected = thing }
 
@@ -70,10 +79,10 @@ pub action leave() {
   skip if running
 
   if @is_under_way {
-    pause()
+    playing.pause()
     is_sure = await dialog.confirm(
       leaving_question,
-      detail: "You can't come back to it, or to your {if making.has_spells { "list" } else { "plan" }}.",
+      detail: "You can't come back to it, or to your {if @activity is :making(_) { "list" } else { "plan" }}.",
       accept: "Give it up",
       decline: "Keep playing",
       is_destructive: true,
@@ -85,9 +94,10 @@ pub action leave() {
 }
 
 fn go_home() {
-  @round = none
+  practice.stop()
   making.end()
-  settle()
+  playing.end()
+  acting.show_noon(practice_room())
 }
 
 pub fn make() {
@@ -106,10 +116,9 @@ pub fn hand_over() {
 pub fn start(day: Day) { open(Round(day, u32(Random.below(1_000_000)))) }
 
 fn open(fresh: Round, is_handed_over: Bool = false) {
-  @round = fresh
+  go_home()
+  playing.begin(fresh)
   @is_handed_over = is_handed_over
-  making.end()
-  settle()
   start_at_the_top()
 }
 
@@ -119,110 +128,8 @@ fn start_at_the_top() {
   Window.scroll("html", 0, 0)
 }
 
-// On a phone, the buttons that start things are a long way below the room.
-fn bring_room_into_view() { Window.scroll_into_view("room") }
-
-// Stops whatever is being acted out, and shows the room that suits the phase.
-fn settle() {
-  practice.stop()
-  perform_afternoon.stop()
-  perform_plan.stop()
-  replay.stop()
-  demonstrate.stop()
-  current = @round else return acting.show_noon(practice_room())
-  afternoon = current.afternoon
-  match current.phase {
-    :ready | :watching => acting.show_noon(afternoon.noon())
-    :planning | :casting => acting.show_end(afternoon, afternoon.attempt([]))
-    :reviewing => acting.show_end(afternoon, current.attempt())
-  }
-}
-
-// Ends the phase `from`, if the round is still there, and starts the next.
-pub fn move_on(from: Phase) {
-  has_moved = if edit @round is some(current) { current.move_on(from) } else { false }
-  if not has_moved { return }
-  settle()
-  if from == :ready { perform_afternoon() }
-  if from == :planning { perform_plan() }
-  if from == :casting { reward() }
-}
-
-fn reward() {
-  current = @round else return
-  if not current.is_won() { return }
-  if current.day() is some(day) { saved.record(day, current.stars()) }
-  sound.play(winning_tune)
-}
-
-// Only the afternoon pauses, since it's the one thing that can't be seen again.
-pub fn pause() {
-  if @round?.phase == :watching { stage.set_paused(true) }
-}
-
-pub fn write(spell: Spell) {
-  if edit @round is some(current) { current.write(spell) }
-}
-
-pub fn strike_out(id: Int) {
-  if edit @round is some(current) { current.revise(current.lines.filter(line => line.id != id)) }
-}
-
-pub fn reorder(move: sortable.Move<Int>) {
-  if edit @round is some(current) {
-    var lines = copy current.lines
-    move.apply(edit lines, line => line.id)
-    current.revise(lines)
-  }
-}
-
 pub action practice(spell: Spell) {
   restart if running
 
   await acting.perform_practice(spell)
-}
-
-action perform_afternoon() {
-  restart if running
-
-  current = @round else return
-  bring_room_into_view()
-  await acting.perform_afternoon(current.afternoon)
-  move_on(:watching)
-}
-
-action perform_plan() {
-  restart if running
-
-  current = @round else return
-  bring_room_into_view()
-  await acting.perform_attempt(current.afternoon, current.attempt())
-  move_on(:casting)
-}
-
-// Acts out one step of the plan again, once the verdict is in.
-pub action replay(at: Int) {
-  restart if running
-
-  current = @round else return
-  demonstrate.stop()
-  acting.drop_cue()
-  bring_room_into_view()
-  await acting.perform_step(current.afternoon, current.attempt(), at)
-  await sleep(lingering)
-  settle()
-}
-
-// Acts out the diagram's steps, which are a way to win.
-pub action demonstrate() {
-  restart if running
-
-  current = @round else return
-  if current.phase != :reviewing { panic("the answer is only shown with a verdict") }
-  replay.stop()
-  bring_room_into_view()
-  solution = current.review().solution()
-  await acting.perform_attempt(current.afternoon, current.afternoon.attempt(solution))
-  await sleep(lingering)
-  settle()
 }

@@ -11,8 +11,6 @@ pub var draft: Draft? = none
 // If the last change to the list was refused, this is why.
 pub var refusal: Refusal? = none
 
-pub live has_spells = @draft is some(draft) and not draft.spells().is_empty()
-
 pub fn begin() {
   @draft = Draft(practice_room())
   settle()

@@ -35,3 +35,6 @@ pub fn perform(spell: Spell, hour: F64, length: Duration) {
     @frame.progress = if is_still { progress.round() } else { progress }
   }
 }
+
+// On a phone, the buttons that start things are a long way below the room.
+pub fn bring_into_view() { Window.scroll_into_view("room") }

@@ -6,7 +6,6 @@ import ../rules/things { Spell, Thing }
 import ../rules/words { describe, explain }
 import ../scene/picture { Portrait }
 import ../state/acting
-import ../state/game
 import ./sight { KeepInSight }
 
 table color(thing: Thing) -> Literal {
@@ -34,7 +33,7 @@ const most_in_one_row = 4
 
 const first_fault = ".steps li:not(.undone), .extras .blocked"
 
-pub view Diagram(review: Review) {
+pub view Diagram(review: Review, on.replay: Int) {
   threads = review.threads()
 
   <hgroup>
@@ -52,11 +51,18 @@ pub view Diagram(review: Review) {
       for at, step in review.steps key at {
         <li class={step.mark().name} aria-current={if acting.cue == at { "step" } else { none }}>
           <Strip review={review} at={at}/>
-          <Note spell={step.spell} cast={step.cast} remark={remark(step)}/>
+          <Note
+            spell={step.spell}
+            cast={step.cast}
+            remark={remark(step)}
+            on.replay={on.replay(value)}
+          />
         </li>
       }
     </ol>
-    if not review.extras.is_empty() { <Extras casts={review.extras}/> }
+    if not review.extras.is_empty() {
+      <Extras casts={review.extras} on.replay={on.replay(value)}/>
+    }
   </div>
 
   // The steps that went right come first, so they can fill the box and hide those that didn't.
@@ -95,7 +101,7 @@ fn remark_on_extra(cast: Cast) -> Text {
   }
 }
 
-view Note(spell: Spell, cast: Cast?, remark: Str) {
+view Note(spell: Spell, cast: Cast?, remark: Str, on.replay: Int) {
   <span class="note">
     <b>{describe(spell)}</b>
     " "
@@ -105,7 +111,7 @@ view Note(spell: Spell, cast: Cast?, remark: Str) {
     <button
       class="ghost icon small replay"
       aria-label="Replay step {tried.at + 1}"
-      on.click={game.replay(tried.at)}
+      on.click={on.replay(tried.at)}
     >
       <Icon name={icons.play}/>
     </button>
@@ -162,12 +168,17 @@ view Knot(mark: Mark) {
   <path class="glyph" d={glyph(mark)}/>
 }
 
-view Extras(casts: [Cast]) {
+view Extras(casts: [Cast], on.replay: Int) {
   <h3>"Your other steps"</h3>
   <ul class="extras">
     for cast in casts key cast.at {
       <li class.blocked={cast.fate != :detour}>
-        <Note spell={cast.spell} cast={cast} remark={remark_on_extra(cast)}/>
+        <Note
+          spell={cast.spell}
+          cast={cast}
+          remark={remark_on_extra(cast)}
+          on.replay={on.replay(value)}
+        />
       </li>
     }
   </ul>

@@ -3,19 +3,19 @@ import icons { Icon }
 import ../rules/round { Round }
 import ../rules/things { Spell }
 import ../state/acting
-import ../state/game
+import ../state/playing
 import ./spell_list { EmptyList, Row, SpellList, TickedList }
 import ./watching { Progress }
 
 pub fn write_down(spell: Spell) {
-  game.write(spell)
+  playing.write(spell)
   spell_list.show_end()
 }
 
 pub view Plan(round: Round) {
   live list = spell_list.movable(
     round.lines.map(line => Row { id: line.id, spell: line.spell }),
-    on.move: game.reorder(value),
+    on.move: playing.reorder(value),
   )
 
   <hgroup>
@@ -28,12 +28,17 @@ pub view Plan(round: Round) {
       hint="Pick a thing from the spellbook, and choose the opposite of what Pip did to it. The last spell is a good place to start."
     />
   } else {
-    <SpellList list={@list} label="Your plan" noun="step" on.strike_out={game.strike_out(value)}/>
+    <SpellList
+      list={@list}
+      label="Your plan"
+      noun="step"
+      on.strike_out={playing.strike_out(value)}
+    />
   }
   <button
     class="primary grand"
     disabled={round.lines.is_empty() or @list.is_moving}
-    on.click={game.move_on(:planning)}
+    on.click={playing.move_on(:planning)}
   >
     <Icon name={icons.wand_sparkles}/>
     "Cast the plan"
@@ -42,7 +47,7 @@ pub view Plan(round: Round) {
 
 pub view CastingControls(round: Round) {
   <Progress count={round.lines.size}>
-    <button autofocus on.click={game.move_on(:casting)}>
+    <button autofocus on.click={playing.move_on(:casting)}>
       <Icon name={icons.fast_forward}/>
       "Skip to the end"
     </button>

@@ -1,5 +1,6 @@
 // The room, and the line of words under it.
 import ../rules/draft { Draft, Refusal }
+import ../rules/round { Round }
 import ../rules/words { describe, explain }
 import ../scene/apprentice { Mood }
 import ../scene/scene { Scene }
@@ -8,11 +9,7 @@ import ../state/making
 import ../state/stage
 
 pub view Theater() {
-  <div
-    id="room"
-    class="theater"
-    class.can-pick={game.round is none or game.round?.phase == :planning}
-  >
+  <div id="room" class="theater" class.can-pick={can_pick()}>
     <Scene frame={stage.frame} things={game.things} mood={mood()} on.pick={game.select(value)}/>
     <p id="caption" class="caption" role="status">
       if stage.frame.spell is some(spell) {
@@ -25,14 +22,20 @@ pub view Theater() {
         {stillness()}
       }
     </p>
-    if making.draft is some(draft) and not draft.has_mischief_left() {
+    if game.activity is :making(draft) and not draft.has_mischief_left() {
       <p class="all-done" role="alert">"There's no mischief left to do."</p>
     }
   </div>
 }
 
+// Whether the spellbook is out, so that a click on a thing turns to its page.
+fn can_pick() -> Bool {
+  :playing(round) = game.activity else return true
+  round.phase == :planning
+}
+
 fn mood() -> Mood {
-  round = game.round else return :eager
+  :playing(round) = game.activity else return :eager
   match round.phase {
     :planning => :sheepish
     :reviewing => if round.is_won() { :delighted } else { :sheepish }
@@ -42,8 +45,14 @@ fn mood() -> Mood {
 
 // What the caption says while no spell is being cast.
 fn stillness() -> Text {
-  if making.draft is some(draft) { return state_of_draft(draft) }
-  round = game.round else return "This room is for practice. Pick a thing, and try a spell on it."
+  match game.activity {
+    :at_home => "This room is for practice. Pick a thing, and try a spell on it."
+    :making(draft) => state_of_draft(draft)
+    :playing(round) => state_of_round(round)
+  }
+}
+
+fn state_of_round(round: Round) -> Text {
   match round.phase {
     :ready => "Noon on {round.day()?.title else "a friend's afternoon"}. This is how the room has to end up."
     :reviewing if round.is_won() => "Noon again, and everything is exactly as it was."

@@ -5,6 +5,8 @@ import ../rules/things { Thing }
 import ../rules/words { state_of }
 import ../scene/picture { Picture }
 import ../state/game
+import ../state/playing
+import ../state/replays
 import ./maker { MakeButton }
 import ./share { ShareButton }
 
@@ -63,10 +65,10 @@ view Lost(round: Round) {
     "Not quite: {wrong.size.with_noun("thing isn't as it was", "things aren't as they were")}."
   </h2>
   <div class="row">
-    <button class="gold" on.click={game.move_on(:reviewing)}>
+    <button class="gold" on.click={playing.move_on(:reviewing)}>
       <Icon name={icons.pencil}/>"Mend the plan"
     </button>
-    <button on.click={game.demonstrate()}><Icon name={icons.play}/>"Show me how"</button>
+    <button on.click={replays.demonstrate(round)}><Icon name={icons.play}/>"Show me how"</button>
     <AnotherButton round={round}/>
     <ShareButton round={round}/>
   </div>

@@ -4,14 +4,14 @@ import ../rules/round { Round }
 import ../rules/words { describe }
 import ../scene/picture { SpellPicture }
 import ../state/acting
-import ../state/game
+import ../state/playing
 import ../state/stage
 import ./sight { KeepInSight }
 
 pub view ReadyControls(round: Round) {
   <div class="prompt">
     <p>"Pip is about to cast {round.spell_count()} spells, and you'll only see them once."</p>
-    <button class="gold grand" autofocus on.click={game.move_on(:ready)}>
+    <button class="gold grand" autofocus on.click={playing.move_on(:ready)}>
       <Icon name={icons.eye}/>
       "Watch the afternoon"
     </button>
