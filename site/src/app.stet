@@ -5,6 +5,7 @@ import widgets/toasts
 import ./rules/round { Round }
 import ./state/acting
 import ./state/game
+import ./state/leaving
 import ./state/playing
 import ./state/replays
 import ./state/saved
@@ -57,7 +58,7 @@ view Header() {
   <header>
     <h1>"Undo the Afternoon"</h1>
     if not game.is_at_home {
-      <button class="ghost" aria-label="The week" on.click={game.leave()}>
+      <button class="ghost" aria-label="The week" on.click={leaving.leave()}>
         <Icon name={icons.calendar_days}/>
         <span class="wide-only">"The week"</span>
       </button>

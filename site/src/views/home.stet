@@ -2,6 +2,7 @@
 import icons { Icon }
 import ../rules/week { Day }
 import ../state/game
+import ../state/links
 import ../state/saved
 import ./maker { MakeButton }
 import ./verdict { StarRow }
@@ -10,7 +11,7 @@ pub view Home() {
   suggestion = saved.scores.suggestion()
 
   <section class="intro">
-    if game.is_link_damaged {
+    if links.is_damaged {
       <p class="alert danger" role="alert">
         "This link is damaged. Ask your friend to send it again."
       </p>

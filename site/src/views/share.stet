@@ -1,10 +1,9 @@
 // A link to the afternoon that's just been played or made, for a friend to try.
-import browser
 import icons { Icon }
 import widgets/toasts
 import ../rules/afternoon { Afternoon }
-import ../rules/code { encode }
 import ../rules/round { Author, Round }
+import ../state/links
 
 // It's a port so that a test can deny the page the clipboard.
 pub port Copier {
@@ -40,12 +39,7 @@ pub helper link_to(author: Author, afternoon: Afternoon) {
   }
 
   pub fn share() {
-    query = match author {
-      :pip(day, seed) => "day={day.name}&seed={seed}"
-      :friend => "made={encode(afternoon)}"
-    }
-
-    address = "{window.location.origin}{window.location.pathname}?{query}"
+    address = links.address_of(author, afternoon)
     if await Copier.write(address) is :copied {
       dismiss()
       toasts.show("Copied a link to this very afternoon.", kind: :success)
