@@ -1,22 +1,15 @@
 // Compares an attempt with the afternoon, step by step. This explains a verdict, and has no say in
 // it.
-import ./afternoon { Afternoon, cancelled_by, reaches_its_rooms }
-import ./proofs/routes { backward, destination, is_direct, never_comes_full_circle }
-import ./proofs/threads {
-  can_go_first, goes_on, have_same_threads, stays_direct, strikes_out, thread,
+import ./afternoon { Afternoon }
+import ./proofs/routes { backward }
+import ./proofs/threads { have_same_threads, thread }
+import ./tangle {
+  Cast, Tangle, is_clear_at_noon, is_true_to, lists_its_strays, undone, untangle, wastes_nothing,
 }
-import ./room { Obstacle, Room }
 import ./things { Spell, Thing }
 import ./timeline { Timeline }
 
 part proofs/review
-
-// What came of one spell in the plan. A stray worked but undid nothing of the apprentice's, and a
-// detour is a stray that was taken back, or the spell that took it back.
-pub type Fate = undid | blocked(obstacle: Obstacle) | stray | detour
-
-// A spell of the plan, and its position there.
-pub data Cast { at: Int, spell: Spell, fate: Fate }
 
 // A spell that the afternoon called for, and the player's try at it if they remembered it. A try
 // that undid nothing is excused if it was in order, and came after a mess that could be to blame.
@@ -126,7 +119,7 @@ pub fn review(afternoon: Afternoon, attempt: Timeline) -> Review {
   tangle = untangle(afternoon, attempt)
   proof is_clear_at_noon(tangle)
   proof wastes_nothing(tangle.casts, attempt)
-  var found = tangle.lay_out()
+  var found = lay_out(tangle)
   found.excuse()
   found
 }
@@ -149,125 +142,38 @@ fn Review.excuse(edit self) {
   }
 }
 
-// How many spells each room of the attempt is from noon.
-pub fn distances(afternoon: Afternoon, attempt: Timeline) -> List<Int> {
-  proved require attempt.start() == afternoon.dusk()
-  claim never panics
-  claim result.size == attempt.rooms.size and result[0] == afternoon.spells().size
-
-  // So the clock only shows noon when the room is as it was at noon.
-  claim every at, distance in result {
-    distance >= 0 and (distance == 0) == (attempt.rooms[at] == afternoon.noon())
-  }
-
-  // A spell that works moves it by one, and a blocked one doesn't move it.
-  claim every at, spell in attempt.spells {
-    (result[at + 1] - result[at]).abs() == if attempt.rooms[at].allows(spell) { 1 } else { 0 }
-  }
-
-  var tangle = Tangle(afternoon)
-  var found: List<Int> = [tangle.spells.size]
-  for at, spell in attempt.spells {
-    invariant tangle.room == attempt.rooms[at] and identical(tangle.afternoon, afternoon)
-    invariant found.size == at + 1 and found[at] == tangle.spells.size
-
-    tangle.apply(spell, attempt.obstacle(at))
-    proof is_clear_at_noon(tangle)
-    found.push(tangle.spells.size)
-  }
-
-  found
-}
-
-// The spells that stand between the room and noon: what's left of the afternoon, and then the
-// player's strays. `strays` has the positions of those in `casts`.
-type Tangle {
-  spells: List<Spell>,
-  strays: List<Int> = [],
-  casts: List<Cast> = [],
-  afternoon: ProofOnly<Afternoon>,
-  room: ProofOnly<Room>,
-}
-  claim @strays.size <= @spells.size
-  // The spells lead from noon to the room that the plan has reached, and none takes another back.
-  claim is_direct(@spells) and destination(@afternoon.noon(), @spells) == @room
-  // What's been undone, and then what's left to undo, is always the whole afternoon's undoing.
-  claim undone(@casts).size + @spells.size - @strays.size == @afternoon.spells().size
-  claim every thing: Thing {
-    thread(undone(@casts), thing) + thread(backward(@spells[..@spells.size - @strays.size]), thing)
-      == thread(backward(@afternoon.spells()), thing)
-  }
-  claim every at, cast in @casts { cast.at == at and (cast.fate != :stray or @strays.has(at)) }
-  claim every i, at in @strays {
-    0 <= at < @casts.size and @casts[at].spell == @spells[@spells.size - @strays.size + i]
-  }
-  claim every cast in @casts {
-    if cast.fate == :detour {
-      any other in @casts {
-        other.fate == :detour and other.spell == cast.spell.opposite()
-      }
-    }
-  }
-  claim every at in @strays { 0 <= at < @casts.size and @casts[at].fate == :stray }
-  claim every later in 0..@strays.size {
-    every earlier in 0..later { @strays[earlier] < @strays[later] }
-  }
-
-fn Tangle.new(afternoon: Afternoon) -> Tangle {
-  proof reaches_its_rooms(afternoon.timeline, afternoon.spells().size)
-  Tangle {
-    spells: afternoon.spells(),
-    afternoon: proof_only(afternoon),
-    room: proof_only(afternoon.dusk()),
-  }
-}
-
-fn untangle(afternoon: Afternoon, attempt: Timeline) -> Tangle {
-  proved require attempt.start() == afternoon.dusk()
-  claim identical(result.afternoon, afternoon) and result.room == attempt.end()
-  claim result.casts.size == attempt.spells.size
-  claim every cast in result.casts { is_true_to(cast, attempt) }
-
-  var tangle = Tangle(afternoon)
-  for at, spell in attempt.spells {
-    invariant tangle.casts.size == at and tangle.room == attempt.rooms[at]
-    invariant identical(tangle.afternoon, afternoon)
-    invariant every i in 0..at { was_cast(tangle.casts[i], attempt) }
-
-    tangle.apply(spell, attempt.obstacle(at))
-  }
-
-  tangle
-}
-
 // The steps that were undone come first. Each of the rest is matched with the first try at it.
-fn Tangle.lay_out(self) -> Review {
-  claim is_faultless(result) == @spells.is_empty()
-  claim result.solution() == undone(@casts) + backward(@spells[..@afternoon_left()])
-  claim every at in 0..@casts.size { times_shown(result.steps, result.extras, at) == 1 }
-  claim every cast in result.extras { @casts.has(cast) and cast.fate != :undid }
+fn lay_out(tangle: Tangle) -> Review {
+  claim is_faultless(result) == tangle.spells.is_empty()
+  claim result.solution()
+    == undone(tangle.casts) + backward(tangle.spells[..tangle.afternoon_left()])
+  claim every at in 0..tangle.casts.size { times_shown(result.steps, result.extras, at) == 1 }
+  claim every cast in result.extras { tangle.casts.has(cast) and cast.fate != :undid }
   claim every step in result.steps {
     if step.cast is some(cast) {
-      @casts.has(cast) and cast.spell == step.spell
+      tangle.casts.has(cast) and cast.spell == step.spell
     } else {
       every cast in result.extras { cast.spell != step.spell }
     }
   }
 
   var steps =
-    @casts.filter(cast => cast.fate == :undid).map(cast => Step { spell: cast.spell, cast })
-  var extras = @casts.filter(cast => cast.fate != :undid)
-  prove every at in 0..@casts.size { times_shown(steps, extras, at) == 1 } by {
-    shows_once(@casts, at)
+    tangle.casts.filter(cast => cast.fate == :undid).map(cast => Step { spell: cast.spell, cast })
+  var extras = tangle.casts.filter(cast => cast.fate != :undid)
+  prove every at in 0..tangle.casts.size { times_shown(steps, extras, at) == 1 } by {
+    shows_once(tangle.casts, at)
   }
 
-  proof lists_its_strays(self)
-  for done, left in reverse @spells[..@afternoon_left()] {
+  proof lists_its_strays(tangle)
+  for done, left in reverse tangle.spells[..tangle.afternoon_left()] {
     invariant steps.map(step => step.spell)
-      == undone(@casts) + backward(@spells[done..@afternoon_left()])
-    invariant (every step in steps { step.mark() == :undone }) == (done == @afternoon_left())
-    invariant if done == @afternoon_left() { extras == @casts.filter(cast => cast.fate != :undid) }
-    invariant every at in 0..@casts.size { times_shown(steps, extras, at) == 1 }
+      == undone(tangle.casts) + backward(tangle.spells[done..tangle.afternoon_left()])
+    invariant (every step in steps { step.mark() == :undone }) == (done == tangle.afternoon_left())
+    invariant if done == tangle.afternoon_left() {
+      extras == tangle.casts.filter(cast => cast.fate != :undid)
+    }
+
+    invariant every at in 0..tangle.casts.size { times_shown(steps, extras, at) == 1 }
 
     spell = left.opposite()
     if extras.find_where(cast => cast.spell == spell) is some(at) {
@@ -278,57 +184,6 @@ fn Tangle.lay_out(self) -> Review {
   }
 
   Review { steps, extras }
-}
-
-fn Tangle.afternoon_left(self) -> Int { @spells.size - @strays.size }
-
-fn Tangle.apply(edit self, spell: Spell, obstacle: Obstacle?) {
-  proved require obstacle == @room.obstacle(spell)
-  claim @room == (old @room).after(spell) and identical(@afternoon, old @afternoon)
-  claim (@spells.size - old @spells.size).abs() == if obstacle is none { 1 } else { 0 }
-  claim every at, cast in old @casts {
-    @casts[at] == cast or (cast.fate == :stray and @casts[at] == Cast { ..cast, fate: :detour })
-  }
-
-  at = @casts.size
-  spec room = @room
-  @room = proof_only(@room.after(spell))
-  if obstacle is some(found) {
-    @casts.push(Cast { at, spell, fate: :blocked(found) })
-    return
-  }
-
-  cancelled = cancelled_by(spell, @spells) else {
-    proof goes_on(@afternoon.noon(), @spells, spell)
-    @spells.push(spell)
-    @strays.push(at)
-    @casts.push(Cast { at, spell, fate: :stray })
-    return
-  }
-
-  proof strikes_out(@afternoon.noon(), @spells, room, spell, cancelled)
-  proof stays_direct(@spells, cancelled)
-  spec left = @spells[..@spells.size - @strays.size]
-  spec casts = @casts
-  among_strays = cancelled - (@spells.size - @strays.size)
-  _ = @spells.remove(cancelled)
-  if among_strays < 0 {
-    prove @spells[..@spells.size - @strays.size] == left.without(cancelled)
-    prove every thing: Thing {
-      thread(backward(left), thing)
-        == thread([spell], thing) + thread(backward(left.without(cancelled)), thing)
-    } by {
-      can_go_first(left, spell, cancelled, thing)
-    }
-
-    @casts.push(Cast { at, spell, fate: :undid })
-  } else {
-    stray = @strays.remove(among_strays)
-    @casts[stray].fate = :detour
-    prove @spells[..@spells.size - @strays.size] == left
-    prove undone(@casts) == undone(casts)
-    @casts.push(Cast { at, spell, fate: :detour })
-  }
 }
 
 // The rest of this file says what the claims above mean.
@@ -362,24 +217,6 @@ spec fn jumps_the_queue(step: Step, above: [Step]) -> Bool {
       and (other.mark() is :missing | :mistimed
         or (other.mark() == :blocked and not other.is_excused)
         or (other.cast is some(first) and step.cast is some(second) and first.at >= second.at))
-  }
-}
-
-// A spell is only said to have been canceled out if its opposite was cast too, and worked.
-spec fn is_true_to(cast: Cast, attempt: Timeline) -> Bool {
-  was_cast(cast, attempt)
-    and if cast.fate == :detour {
-      any other in 0..attempt.spells.size {
-        attempt.spells[other] == cast.spell.opposite()
-          and attempt.rooms[other].allows(attempt.spells[other])
-      }
-    }
-}
-
-spec fn was_cast(cast: Cast, attempt: Timeline) -> Bool {
-  0 <= cast.at < attempt.spells.size and cast.spell == attempt.spells[cast.at] and match cast.fate {
-    :blocked(obstacle) => attempt.rooms[cast.at].obstacle(cast.spell) == obstacle
-    else => attempt.rooms[cast.at].allows(cast.spell)
   }
 }
 

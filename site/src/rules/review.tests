@@ -1,4 +1,6 @@
+import ./distances { distances }
 import ./generator { generate }
+import ./room { Obstacle }
 import ./samples {
   Recipe, draft_of, drain, every_spell, fewest_spells, fill, finished_draft, open_box, shoe_and_cup,
   shoe_in, shoe_out, shut_box, untie,
@@ -47,11 +49,6 @@ test "spells that never happened are strays, unless they're taken back" {
   found = review_of([:turn(:wool, true), drain, :turn(:cat, true), :turn(:wool, false), fill])
   expect found.extras.map(cast => (cast.at, cast.fate))
     == [(0, :detour), (2, :stray), (3, :detour), (4, :stray)]
-}
-
-test "the distance from noon falls with each step undone, and rises with each stray" {
-  attempt = shoe_and_cup().attempt([drain, untie, :turn(:wool, true), open_box])
-  expect distances(shoe_and_cup(), attempt) == [5, 4, 4, 5, 4]
 }
 
 type Slip = forget(at: u8) | swap(at: u8) | invent(at: u8, choice: u8) | dither(at: u8, choice: u8)

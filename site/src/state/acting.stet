@@ -1,7 +1,7 @@
 // Has the room act out a string of spells. The functions that perform wait until it's over.
 import ../rules/afternoon { Afternoon }
+import ../rules/distances { distances }
 import ../rules/draft { Draft }
-import ../rules/review { distances }
 import ../rules/room { Room }
 import ../rules/things { Spell }
 import ../rules/timeline { Timeline }

@@ -1,7 +1,8 @@
 // The afternoon's undoing, drawn as threads. Each thing has one, and each step is a knot in the
 // threads of the things that it touches. Steps that share a thread have to keep their order.
 import icons { Icon }
-import ../rules/review { Cast, Mark, Review, Step }
+import ../rules/review { Mark, Review, Step }
+import ../rules/tangle { Cast }
 import ../rules/things { Spell, Thing }
 import ../rules/words { describe, explain }
 import ../scene/picture { Portrait }
