@@ -11,9 +11,8 @@ import ./timeline { Timeline }
 
 part proofs/review
 
-// A spell that the afternoon called for, and the player's try at it if they remembered it. A try
-// that undid nothing is excused if it was in order, and came after a mess that could be to blame.
-pub data Step { spell: Spell, cast: Cast?, is_excused: Bool = false }
+// A spell that the afternoon called for, and the player's try at it if they remembered it.
+pub data Step { spell: Spell, cast: Cast?, had_its_turn: Bool }
 
 // A try that works can still undo nothing. Either a new mess was in its way, or the order was
 // wrong.
@@ -34,15 +33,8 @@ pub fn Step.mark(self) -> Mark {
   match cast.fate {
     :undid => :undone
     :blocked(_) => :blocked
-    :stray | :detour => if @is_excused { :spoiled } else { :mistimed }
+    :stray | :detour => if @had_its_turn { :spoiled } else { :mistimed }
   }
-}
-
-// Whether this step had yet to have its turn, when a try that has to wait for it was cast.
-fn Step.holds_up(self, later: Cast) -> Bool {
-  has_had_its_turn =
-    @cast is some(cast) and cast.at < later.at and (cast.fate == :undid or @is_excused)
-  @spell.depends_on(later.spell) and not has_had_its_turn
 }
 
 pub data Review {
@@ -119,71 +111,101 @@ pub fn review(afternoon: Afternoon, attempt: Timeline) -> Review {
   tangle = untangle(afternoon, attempt)
   proof is_clear_at_noon(tangle)
   proof wastes_nothing(tangle.casts, attempt)
-  var found = lay_out(tangle)
-  found.excuse()
-  found
+  layout = lay_out(tangle)
+  Review { steps: judge_turns(layout), extras: layout.extras }
 }
 
-// This waits for the whole layout, since only then is it known which spells are the other steps.
-fn Review.excuse(edit self) {
-  proved require every cast in @extras { cast.fate != :undid }
-  proved require every step in @steps {
-    if step.cast is some(cast) { cast.spell == step.spell }
-  }
+// Which of the plan's spells goes with each needed one, and which are left over. Nothing here has a
+// mark, since that depends on all of the extras.
+data Layout { pairs: List<Pair>, extras: List<Cast> }
+data Pair { spell: Spell, cast: Cast? }
 
-  claim is_fair_about_order(@steps, @extras)
-
-  for at in 0..@steps.size {
-    invariant is_fair_about_order(@steps[..at], @extras)
-
-    @steps[at].is_excused = @steps[at].cast is some(cast)
-      and @extras.any(other => other.at < cast.at and other.fate is :stray | :detour)
-      and not @steps[..at].any(above => above.holds_up(cast))
-  }
-}
-
-// The steps that were undone come first. Each of the rest is matched with the first try at it.
-fn lay_out(tangle: Tangle) -> Review {
-  claim is_faultless(result) == tangle.spells.is_empty()
-  claim result.solution()
-    == undone(tangle.casts) + backward(tangle.spells[..tangle.afternoon_left()])
-  claim every at in 0..tangle.casts.size { times_shown(result.steps, result.extras, at) == 1 }
+// The spells that were undone come first. Each of the rest is paired with the first try at it.
+fn lay_out(tangle: Tangle) -> Layout {
+  spec left = tangle.spells[..tangle.afternoon_left()]
+  claim tangle.spells.is_empty()
+    == ((every pair in result.pairs { pair.cast?.fate == :undid })
+      and every cast in result.extras { cast.fate != :stray })
+  claim result.pairs.map(pair => pair.spell) == undone(tangle.casts) + backward(left)
+  claim every at in 0..tangle.casts.size { times_laid_out(result.pairs, result.extras, at) == 1 }
   claim every cast in result.extras { tangle.casts.has(cast) and cast.fate != :undid }
-  claim every step in result.steps {
-    if step.cast is some(cast) {
-      tangle.casts.has(cast) and cast.spell == step.spell
+  claim every pair in result.pairs {
+    if pair.cast is some(cast) {
+      tangle.casts.has(cast) and cast.spell == pair.spell
     } else {
-      every cast in result.extras { cast.spell != step.spell }
+      every cast in result.extras { cast.spell != pair.spell }
     }
   }
 
-  var steps =
-    tangle.casts.filter(cast => cast.fate == :undid).map(cast => Step { spell: cast.spell, cast })
-  var extras = tangle.casts.filter(cast => cast.fate != :undid)
-  prove every at in 0..tangle.casts.size { times_shown(steps, extras, at) == 1 } by {
-    shows_once(tangle.casts, at)
+  casts = tangle.casts
+  count = tangle.afternoon_left()
+  var pairs =
+    casts.filter(cast => cast.fate == :undid).map(cast => Pair { spell: cast.spell, cast })
+  var extras = casts.filter(cast => cast.fate != :undid)
+  prove every at in 0..casts.size { times_laid_out(pairs, extras, at) == 1 } by {
+    lays_out_once(casts, at)
   }
 
   proof lists_its_strays(tangle)
-  for done, left in reverse tangle.spells[..tangle.afternoon_left()] {
-    invariant steps.map(step => step.spell)
-      == undone(tangle.casts) + backward(tangle.spells[done..tangle.afternoon_left()])
-    invariant (every step in steps { step.mark() == :undone }) == (done == tangle.afternoon_left())
-    invariant if done == tangle.afternoon_left() {
-      extras == tangle.casts.filter(cast => cast.fate != :undid)
-    }
+  for done, pips_spell in reverse tangle.spells[..count] {
+    invariant pairs.map(pair => pair.spell) == undone(casts) + backward(tangle.spells[done..count])
+    invariant (every pair in pairs { pair.cast?.fate == :undid }) == (done == count)
+    invariant if done == count { extras == casts.filter(cast => cast.fate != :undid) }
+    invariant every at in 0..casts.size { times_laid_out(pairs, extras, at) == 1 }
 
-    invariant every at in 0..tangle.casts.size { times_shown(steps, extras, at) == 1 }
-
-    spell = left.opposite()
+    spell = pips_spell.opposite()
     if extras.find_where(cast => cast.spell == spell) is some(at) {
-      steps.push(Step { spell, cast: extras.remove(at) })
+      pairs.push(Pair { spell, cast: extras.remove(at) })
     } else {
-      steps.push(Step { spell, cast: none })
+      pairs.push(Pair { spell, cast: none })
     }
   }
 
-  Review { steps, extras }
+  Layout { pairs, extras }
+}
+
+// Makes a step of each pair. It goes from the top, since a step's turn depends on those above it.
+fn judge_turns(layout: Layout) -> List<Step> {
+  proved require every cast in layout.extras { cast.fate != :undid }
+  proved require every pair in layout.pairs {
+    if pair.cast is some(cast) { cast.spell == pair.spell }
+  }
+
+  claim result.map(step => step.spell) == layout.pairs.map(pair => pair.spell)
+  claim every at, step in result { step.cast == layout.pairs[at].cast }
+  claim every at: Int {
+    times_shown(result, layout.extras, at) == times_laid_out(layout.pairs, layout.extras, at)
+  }
+
+  claim is_fair_about_order(result, layout.extras)
+
+  var steps = List<Step>()
+  for at, pair in layout.pairs {
+    invariant steps.map(step => step.spell) == layout.pairs[..at].map(done => done.spell)
+    invariant every i, step in steps { step.cast == layout.pairs[i].cast }
+    invariant every i: Int {
+      times_shown(steps, layout.extras, i) == times_laid_out(layout.pairs[..at], layout.extras, i)
+    }
+
+    invariant is_fair_about_order(steps, layout.extras)
+
+    had_its_turn = pair.cast is some(cast) and has_had_its_turn(cast, steps, layout.extras)
+    steps.push(Step { spell: pair.spell, cast: pair.cast, had_its_turn })
+  }
+
+  steps
+}
+
+// A try has had its turn if it undid its step. Otherwise it has if one of the extras had worked
+// before it, and every step above it on its threads had had its turn by then.
+fn has_had_its_turn(cast: Cast, above: [Step], extras: [Cast]) -> Bool {
+  if cast.fate == :undid { return true }
+  extras.any(extra => extra.at < cast.at and extra.fate is :stray | :detour)
+    and above.all(step => not step.spell.depends_on(cast.spell) or step.had_its_turn_before(cast))
+}
+
+fn Step.had_its_turn_before(self, later: Cast) -> Bool {
+  @had_its_turn and @cast is some(cast) and cast.at < later.at
 }
 
 // The rest of this file says what the claims above mean.
@@ -195,12 +217,12 @@ spec fn is_faultless(found: Review) -> Bool {
 
 spec fn is_fair_about_order(steps: [Step], extras: [Cast]) -> Bool {
   every at, step in steps {
-    is_in_turn = follows_a_mess(step, extras) and not jumps_the_queue(step, steps[..at])
-    match step.mark() {
-      :spoiled => is_in_turn
-      :mistimed => not is_in_turn
-      :blocked => step.is_excused == is_in_turn
-      :undone | :missing => true
+    should_have_had_its_turn = step.mark() == :undone
+      or (follows_a_mess(step, extras) and not jumps_the_queue(step, steps[..at]))
+    step.had_its_turn == should_have_had_its_turn and match step.mark() {
+      :spoiled => should_have_had_its_turn
+      :mistimed => not should_have_had_its_turn
+      :undone | :blocked | :missing => true
     }
   }
 }
@@ -215,7 +237,7 @@ spec fn jumps_the_queue(step: Step, above: [Step]) -> Bool {
   any other in above {
     other.spell.depends_on(step.spell)
       and (other.mark() is :missing | :mistimed
-        or (other.mark() == :blocked and not other.is_excused)
+        or (other.mark() == :blocked and not other.had_its_turn)
         or (other.cast is some(first) and step.cast is some(second) and first.at >= second.at))
   }
 }
