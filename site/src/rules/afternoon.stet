@@ -54,14 +54,13 @@ pub fn Afternoon.dusk(self) -> Room { @timeline.end() }
 
 // A spell may come next if it works, and isn't a way of taking back an earlier one.
 pub fn Afternoon.accepts(self, spell: Spell) -> Bool {
-  @dusk().allows(spell)
-    and cancelled_by(spell, @spells()) is none
-    and @dusk().after(spell) != @noon()
+  @dusk().allows(spell) and cancelled_by(spell, @spells()) is none
 }
 
 pub fn Afternoon.add(edit self, spell: Spell) {
   proved require @accepts(spell)
 
+  proof stays_away_from_noon(self, spell)
   @timeline.add(spell)
 }
 
@@ -118,7 +117,7 @@ proof fn follows_its_spells(timeline: Timeline, count: Int) {
   if count > 0 { follows_its_spells(timeline, count - 1) }
 }
 
-// A spell that takes nothing back can't lead to noon, so that's never the reason for a refusal.
+// A spell that takes nothing back can't lead to noon, so `accepts` has no need to check.
 pub proof fn stays_away_from_noon(afternoon: Afternoon, spell: Spell) {
   require afternoon.dusk().allows(spell)
   require every at in 0..afternoon.spells().size { not takes_back(spell, afternoon.spells(), at) }

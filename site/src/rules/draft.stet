@@ -1,5 +1,5 @@
 // An afternoon that a player is making: first its noon, and then its spells.
-import ./afternoon { Afternoon, cancelled_by, reaches_its_rooms, stays_away_from_noon }
+import ./afternoon { Afternoon, cancelled_by, reaches_its_rooms }
 import ./proofs/routes { begins_direct, begins_unblocked, destination, is_direct, takes_back }
 import ./proofs/threads { can_wait, is_free_to_wait, stays_direct }
 import ./room { Obstacle, Room }
@@ -66,7 +66,6 @@ pub fn Draft.choose(edit self, spell: Spell) -> Refusal? {
   }
 
   if @refusal(spell) is some(refusal) { return refusal }
-  proof stays_away_from_noon(@afternoon, spell)
   if @is_arranging { @afternoon = Afternoon(@room().after(spell)) } else { @afternoon.add(spell) }
   none
 }

@@ -10,7 +10,7 @@
 }
 
 .undone { --mark: var(--undone) }
-.blocked { --mark: var(--blocked) }
+.blocked, .mistake { --mark: var(--blocked) }
 .mistimed { --mark: #a35a00 }
 .spoiled { --mark: #1f6aa5 }
 .missing { --mark: #6b3fa0 }

@@ -1,7 +1,7 @@
 // The afternoon's undoing, drawn as threads. Each thing has one, and each step is a knot in the
 // threads of the things that it touches. Steps that share a thread have to keep their order.
 import icons { Icon }
-import ../rules/review { Mark, Review, Step }
+import ../rules/review { Mark, Review }
 import ../rules/tangle { Cast }
 import ../rules/things { Spell, Thing }
 import ../rules/words { describe, explain }
@@ -32,7 +32,7 @@ table glyph(mark: Mark) -> Str {
 // With more threads than this, their pictures would be too small in one row.
 const most_in_one_row = 4
 
-const first_fault = ".steps li:not(.undone), .extras .blocked"
+const first_fault = ".steps li:not(.undone), .extras .mistake"
 
 pub view Diagram(review: Review, on.replay: Int) {
   threads = review.threads()
@@ -55,7 +55,7 @@ pub view Diagram(review: Review, on.replay: Int) {
           <Note
             spell={step.spell}
             cast={step.cast}
-            remark={remark(step)}
+            mark={step.mark()}
             on.replay={on.replay(value)}
           />
         </li>
@@ -84,29 +84,25 @@ view Key(review: Review) {
   </ul>
 }
 
-fn remark(step: Step) -> Text {
-  cast = step.cast else return "Missing from your plan."
-  match cast.fate {
-    :undid => "Your step {cast.at + 1}."
-    :blocked(obstacle) => "Your step {cast.at + 1} was blocked. {explain(obstacle)}"
-    :stray | :detour if step.mark() == :mistimed => "Your step {cast.at + 1} came out of turn."
-    :stray | :detour => "Your step {cast.at + 1} was in order, but an earlier mess spoiled it."
+// One of "Your other steps" has no mark.
+fn remark(cast: Cast?, mark: Mark?) -> Text {
+  tried = cast else return "Missing from your plan."
+  step = "Your step {tried.at + 1}"
+  match (tried.fate, mark) {
+    (:undid, _) => "{step}."
+    (:blocked(obstacle), _) => "{step} was blocked. {explain(obstacle)}"
+    (:stray, none) => "{step} made a new mess."
+    (:detour, none) => "{step} and another canceled out."
+    (:stray | :detour, some(:mistimed)) => "{step} came out of turn."
+    (:stray | :detour, some(_)) => "{step} was in order, but an earlier mess spoiled it."
   }
 }
 
-fn remark_on_extra(cast: Cast) -> Text {
-  match cast.fate {
-    :blocked(obstacle) => "Your step {cast.at + 1} was blocked. {explain(obstacle)}"
-    :stray => "Your step {cast.at + 1} made a new mess."
-    :undid | :detour => "Your step {cast.at + 1} and another canceled out."
-  }
-}
-
-view Note(spell: Spell, cast: Cast?, remark: Str, on.replay: Int) {
+view Note(spell: Spell, cast: Cast?, mark: Mark? = none, on.replay: Int) {
   <span class="note">
     <b>{describe(spell)}</b>
     " "
-    <small>{remark}</small>
+    <small>{remark(cast, mark)}</small>
   </span>
   if cast is some(tried) {
     <button
@@ -173,13 +169,8 @@ view Extras(casts: [Cast], on.replay: Int) {
   <h3>"Your other steps"</h3>
   <ul class="extras">
     for cast in casts key cast.at {
-      <li class.blocked={cast.fate != :detour}>
-        <Note
-          spell={cast.spell}
-          cast={cast}
-          remark={remark_on_extra(cast)}
-          on.replay={on.replay(value)}
-        />
+      <li class.mistake={cast.fate is :blocked(_) | :stray}>
+        <Note spell={cast.spell} cast={cast} on.replay={on.replay(value)}/>
       </li>
     }
   </ul>

@@ -133,7 +133,7 @@ test "two steps that cancel out are told apart from a mess, each under its own n
     "Shut the basket Your step 4 made a new mess.",
     "Fill the cup Your step 5 and another canceled out.",
   ]
-  expect tab.texts(css(".extras .blocked b")) == ["Snuff the candle", "Shut the basket"]
+  expect tab.texts(css(".extras .mistake b")) == ["Snuff the candle", "Shut the basket"]
   expect List.filled_by(
     4,
     at => tab.attribute(css(".extras li:nth-child({at + 1}) .replay"), "aria-label") else "",

@@ -120,7 +120,7 @@ test "however a plan loses, the diagram opens with its first fault in sight" {
   tab = plan_for(sunday_afternoon, losing_plans()[each(0..5)])
   tab.resize(1366, 625)
   cast(tab)
-  fault = ".steps li:not(.undone), .extras .blocked"
+  fault = ".steps li:not(.undone), .extras .mistake"
   expect is_in_sight(tab, fault, ".diagram")
   expect not tab.bounding_boxes(css(fault))[0].overlaps(tab.bounding_box(css(".spools")))
 }
