@@ -1,6 +1,6 @@
-import test_tabs { css, open_tab, wait }
+import test_tabs { becomes_true, css, open_tab, role, wait }
 import ./player {
-  caption, cast, choose, open_game, place_of, plan_for_candle, room_seen, verdict, watch,
+  caption, cast, choose, open_game, place_of, plan_for_candle, room_seen, stars_won, verdict, watch,
   watch_and_write,
 }
 import ./rules/samples { candle_in, every_spell, snuff, wake }
@@ -148,6 +148,25 @@ test "on a phone, nothing is too wide, and the room is in view when a plan is ca
   expect tab.bounding_box(css(".scene")).y >= 0.0
   tab.click("Skip to the end")
   expect not tab.overflows_horizontally(css("html"))
+}
+
+test "the example in README.md goes as it says" {
+  tab = open_game("/?day=wednesday&seed=0")
+  _ = watch(tab)
+  for (thing, spell) in [
+    ("wool", "Unwind the wool"),
+    ("box", "Open the box"),
+    ("candle", "Snuff the candle"),
+    ("candle", "Put the candle in the box"),
+    ("box", "Shut the box"),
+  ] {
+    tab.click(role(:tab, thing))
+    tab.click(spell)
+  }
+
+  tab.click("Cast the plan")
+  expect becomes_true(1m, () => verdict(tab) == "It never happened.")
+  expect stars_won(tab) == "3 of 3 stars" and tab.is_visible("First try, and not a spell wasted.")
 }
 
 // The player reads each caption, and knows nothing else about the afternoon.
