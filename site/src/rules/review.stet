@@ -9,8 +9,6 @@ import ./tangle {
 import ./things { Spell, Thing }
 import ./timeline { Timeline }
 
-part proofs/review
-
 // A spell that the afternoon called for, and the player's try at it if they remembered it.
 pub data Step { spell: Spell, cast: Cast?, had_its_turn: Bool }
 
@@ -142,9 +140,7 @@ fn lay_out(tangle: Tangle) -> Layout {
   var pairs =
     casts.filter(cast => cast.fate == :undid).map(cast => Pair { spell: cast.spell, cast })
   var extras = casts.filter(cast => cast.fate != :undid)
-  prove every at in 0..casts.size { times_laid_out(pairs, extras, at) == 1 } by {
-    lays_out_once(casts, at)
-  }
+  prove every at in 0..casts.size { times_laid_out(pairs, extras, at) == 1 }
 
   proof lists_its_strays(tangle)
   for done, pips_spell in reverse tangle.spells[..count] {
@@ -180,15 +176,7 @@ fn judge_turns(layout: Layout) -> List<Step> {
   claim is_fair_about_order(result, layout.extras)
 
   var steps = List<Step>()
-  for at, pair in layout.pairs {
-    invariant steps.map(step => step.spell) == layout.pairs[..at].map(done => done.spell)
-    invariant every i, step in steps { step.cast == layout.pairs[i].cast }
-    invariant every i: Int {
-      times_shown(steps, layout.extras, i) == times_laid_out(layout.pairs[..at], layout.extras, i)
-    }
-
-    invariant is_fair_about_order(steps, layout.extras)
-
+  for pair in layout.pairs {
     had_its_turn = pair.cast is some(cast) and has_had_its_turn(cast, steps, layout.extras)
     steps.push(Step { spell: pair.spell, cast: pair.cast, had_its_turn })
   }
@@ -244,4 +232,8 @@ spec fn jumps_the_queue(step: Step, above: [Step]) -> Bool {
 
 spec fn times_shown(steps: [Step], extras: [Cast], at: Int) -> Int {
   steps.count(step => step.cast?.at == at) + extras.count(cast => cast.at == at)
+}
+
+spec fn times_laid_out(pairs: [Pair], extras: [Cast], at: Int) -> Int {
+  pairs.count(pair => pair.cast?.at == at) + extras.count(cast => cast.at == at)
 }

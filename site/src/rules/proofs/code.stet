@@ -22,6 +22,7 @@ pub proof fn has_one_length(shorter: Str, longer: Str) {
   require shorter.size < longer.size and shorter.bytes == longer.bytes[..shorter.size]
   claim decode(shorter) is none or decode(longer) is none
 
+  // Both begin with the same two digits, which give the length of each.
   begins_with_its_length(shorter)
   begins_with_its_length(longer)
 }

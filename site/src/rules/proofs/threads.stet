@@ -99,7 +99,6 @@ proof fn ends_its_threads(spells: [Spell], spell: Spell) {
 
   spec last = spells[spells.size - 1]
   spec earlier = spells[..spells.size - 1]
-  grows_by_last(spells, spell.subject())
   if not last.depends_on(spell) { ends_its_threads(earlier, spell) }
 }
 
